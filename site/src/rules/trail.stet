@@ -1,0 +1,62 @@
+// The route that the marmot has traveled, from the entrance to the boot. The lace has no shape of
+// its own, and lies along this route, so it can't be anywhere that the marmot hasn't been.
+import ./burrow { Tunnel }
+
+// A tunnel on the route, and how far from the entrance the route enters it.
+pub data Leg { tunnel: Tunnel, start: Int }
+
+pub fn Leg.end(self) -> Int { @start + @tunnel.length }
+
+pub type Trail { pub readonly legs: List<Leg>, pub readonly length: Int }
+  claim @legs.size > 0 and @legs[0].start == 0
+  // Each leg begins where the one before it ends, so the lace has no gaps and cuts no corners.
+  claim every i in 1..@legs.size {
+    @legs[i].tunnel.from == @legs[i - 1].tunnel.to and @legs[i].start == @legs[i - 1].end()
+  }
+  // The boot is in the last leg.
+  claim @legs[@legs.size - 1].start <= @length <= @legs[@legs.size - 1].end()
+
+pub fn Trail.new(take first: Tunnel) -> Trail {
+  Trail { legs: [Leg { tunnel: first, start: 0 }], length: 0 }
+}
+
+// The leg that the marmot is in.
+pub fn Trail.tip(self) -> read Leg { @legs[@legs.size - 1] }
+
+pub fn Trail.is_at_end(self) -> Bool { @length == @tip().end() }
+
+// Runs on, as far as the end of this tunnel at most.
+pub fn Trail.run(edit self, distance: Int) {
+  require distance >= 0
+  claim @legs == old @legs
+  claim @length == min(old @length + distance, @tip().end())
+
+  @length = min(@length + distance, @tip().end())
+}
+
+pub fn Trail.enter(edit self, take way: Tunnel) {
+  proved require @is_at_end() and way.from == @tip().tunnel.to
+  claim @legs == old @legs + [Leg { tunnel: way, start: @length }]
+  claim @length == old @length
+
+  @legs.push(Leg { tunnel: way, start: @length })
+}
+
+// Hauls the marmot back the way that it came, as far as the start of this tunnel at most. From
+// there the next haul takes it into the tunnel before, so that it has to choose again.
+pub fn Trail.haul(edit self, distance: Int) {
+  require distance >= 0
+  spec backs_out = old @legs.size > 1 and old @length == old @tip().start
+  claim @legs == if backs_out { (old @legs)[..old @legs.size - 1] } else { old @legs }
+  claim @length == max(old @length - distance, @tip().start)
+
+  if @legs.size > 1 and @length == @tip().start { @legs.truncate(@legs.size - 1) }
+  @length = max(@length - distance, @tip().start)
+}
+
+// How far behind the boot the lace touches each rock. A rock that was passed twice is here twice.
+pub fn Trail.rocks_behind(self) -> List<Int> {
+  @legs
+    .flat_map(leg => leg.tunnel.rocks.map(rock => @length - (leg.start + rock)))
+    .filter(behind => behind >= 0)
+}
