@@ -56,6 +56,18 @@ pub fn Trail.haul(edit self, distance: Int) {
 
 // How far behind the boot the lace touches each rock. A rock that was passed twice is here twice.
 pub fn Trail.rocks_behind(self) -> List<Int> {
+  claim every behind in result {
+    any leg in @legs {
+      any rock in leg.tunnel.rocks { behind == @length - (leg.start + rock) }
+    }
+  }
+
+  claim every leg in @legs {
+    every rock in leg.tunnel.rocks {
+      if leg.start + rock <= @length { result.has(@length - (leg.start + rock)) }
+    }
+  }
+
   @legs
     .flat_map(leg => leg.tunnel.rocks.map(rock => @length - (leg.start + rock)))
     .filter(behind => behind >= 0)

@@ -1,0 +1,144 @@
+// One attempt to get the boot back. This ties the other rules together, a tick at a time.
+import ./burrow { Tunnel, pixel, point }
+import ./fork { Urge, choose, urge_from }
+import ./lace { Lace, Stretch, covers, is_out, lace_length, stretch_count }
+import ./marmot { Marmot, Tension }
+import ./trail { Leg, Trail }
+
+// The boot went in toe first, and wedges this far from the entrance if it's hauled back.
+pub const head_start = 130 * pixel
+
+// A sprinting marmot saws the lace to and fro, which rubs it as much as this pace would.
+const thrashing = 30
+
+// Even a slack lace lies on the rocks with this much force.
+const lace_weight = 3 * point
+const toughness = 70_000
+
+pub type Outcome = boot_back | snapped(Stretch) | reached_den | out_of_lace
+
+pub type Chase {
+  pub readonly burrow: List<Tunnel>,
+  pub readonly trail: Trail,
+  pub readonly lace: Lace,
+  pub readonly marmot: Marmot,
+  pub readonly tension: Tension,
+  pub readonly ticks: Int,
+  pub readonly outcome: Outcome?,
+}
+  // The lace runs from the entrance, through this burrow's tunnels.
+  claim @burrow.size > 0 and @trail.legs[0].tunnel == @burrow[0]
+  claim every leg in @trail.legs { @burrow.has(leg.tunnel) }
+  // Only an overloaded stretch snaps, and the chase never goes on with one.
+  claim if @outcome is some(:snapped(stretch)) {
+    is_out(stretch, @trail.length) and @tension > @lace.holds(stretch)
+  } else {
+    every stretch in 1..=stretch_count {
+      if is_out(stretch, @trail.length) { @tension <= @lace.holds(stretch) }
+    }
+  }
+  // The boot only comes back by an exit.
+  claim if @outcome == some(:boot_back) {
+    @trail.is_at_end() and @trail.tip().tunnel.ending == :exit
+  }
+
+// The burrow's first tunnel is its entrance.
+pub fn Chase.new(take burrow: List<Tunnel>) -> Chase {
+  require burrow.size > 0
+
+  var trail = Trail(burrow[0])
+  trail.run(head_start)
+  Chase { burrow, trail, lace: Lace(), marmot: Marmot {}, tension: 0, ticks: 0, outcome: none }
+}
+
+// What the marmot would do if it came to a fork now.
+pub fn Chase.urge(self) -> Urge { urge_from(@tension, @marmot.strength) }
+
+pub fn Chase.weakest(self) -> Stretch { @lace.weakest(@trail.length) }
+
+// The most tension that the lace can take just now.
+pub fn Chase.limit(self) -> Int { @lace.holds(@weakest()) }
+
+pub fn Chase.is_cornered(self) -> Bool {
+  @trail.is_at_end() and @trail.tip().tunnel.ending == :dead_end
+}
+
+pub fn Chase.tick(edit self, is_reeling: Bool) {
+  claim @burrow == old @burrow
+  claim if old @outcome is not none { identical(self, old self) }
+
+  // The route changes only at the marmot's end. It loses the tunnel that the marmot was hauled out
+  // of, or gains the one that it chose from the tension and its strength.
+  spec before = old @trail.legs
+  claim @trail.legs == before
+    or @trail.legs == before[..before.size - 1]
+    or (@trail.legs[..@trail.legs.size - 1] == before
+      and @trail.length == old @trail.tip().end()
+      and choose(@burrow, old @trail.tip().tunnel, @tension, old @marmot.strength)
+        == some(@trail.tip().tunnel))
+
+  // Wear never heals or moves along the lace, and a stretch only gains any while it's on a rock.
+  claim every stretch in 1..=stretch_count { @lace.wear_on(stretch) >= old @lace.wear_on(stretch) }
+  claim every stretch in 1..=stretch_count {
+    if @lace.wear_on(stretch) > old @lace.wear_on(stretch) { is_on_rock(stretch, @trail) }
+  }
+
+  // A stretch that slides over a rock does wear, unless there's nothing left of it.
+  claim every stretch in 1..=stretch_count {
+    if @trail.length != old @trail.length and is_on_rock(stretch, @trail) {
+      @lace.wear_on(stretch) > old @lace.wear_on(stretch) or @lace.holds(stretch) == 0
+    }
+  }
+
+  // Letting go never adds to the load, and a lace with no tension never snaps.
+  claim if not is_reeling { @tension <= old @tension }
+  claim if @outcome is some(:snapped(_)) { @tension > 0 }
+
+  if @outcome is not none { return }
+  @ticks += 1
+  @tension = @marmot.tension_after(@tension, is_reeling)
+
+  length_before = @trail.length
+  move_marmot(edit @trail, @burrow, @marmot, @tension)
+  slide = (@trail.length - length_before).abs()
+  @lace.fray(@trail.rocks_behind(), wear_from(slide, @marmot, @tension))
+
+  @marmot.live(@tension)
+  if @trail.is_at_end() and @trail.tip().tunnel.ending == :dead_end { @marmot.settle() }
+  @outcome = judge(@trail, @lace, @tension)
+}
+
+// A rock's distance from the boot is the lace that's out, less the rock's distance from the
+// entrance.
+spec fn is_on_rock(stretch: Stretch, trail: Trail) -> Bool {
+  any leg in trail.legs {
+    any rock in leg.tunnel.rocks { covers(stretch, trail.length - (leg.start + rock)) }
+  }
+}
+
+fn move_marmot(edit trail: Trail, burrow: [Tunnel], marmot: Marmot, tension: Tension) {
+  pace = marmot.pace(tension)
+  if pace < 0 {
+    trail.haul(min(-pace, max(trail.length - head_start, 0)))
+  } else if pace > 0 and trail.is_at_end() {
+    way = choose(burrow, trail.tip().tunnel, tension, marmot.strength) else return
+    trail.enter(way)
+  } else {
+    trail.run(pace)
+  }
+}
+
+// What one rock does to the lace in a tick.
+fn wear_from(slide: Int, marmot: Marmot, tension: Tension) -> Int {
+  rubbing = slide + (if marmot.mood == :sprinting { thrashing } else { 0 })
+  (rubbing * (tension + lace_weight)).ceil_div(toughness)
+}
+
+fn judge(trail: Trail, lace: Lace, tension: Tension) -> Outcome? {
+  weakest = lace.weakest(trail.length)
+  if tension > lace.holds(weakest) { return :snapped(weakest) }
+  if trail.is_at_end() and trail.tip().tunnel.ending == :exit { return :boot_back }
+  if trail.is_at_end() and trail.tip().tunnel.ending == :den { return :reached_den }
+  if trail.length >= lace_length { return :out_of_lace }
+  none
+}

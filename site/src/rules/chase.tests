@@ -1,0 +1,84 @@
+import ./samples { trident, tunnel }
+
+fn play(edit chase: Chase, ticks: Int, is_reeling: Bool) {
+  for _ in 0..ticks { chase.tick(is_reeling) }
+}
+
+// Pumps the reel to keep near a tension while the marmot sprints, until it leaves the first tunnel.
+fn pump_to_fork(edit chase: Chase, tension: Int) {
+  while chase.trail.legs.size == 1 and chase.outcome is none {
+    chase.tick(chase.marmot.mood == :sprinting and chase.tension < tension)
+  }
+}
+
+fn route(chase: Chase) -> List<Int> { chase.trail.legs.map(leg => leg.tunnel.id) }
+
+test "left alone, it dives to its den" {
+  var chase = Chase(trident())
+  play(edit chase, 2000, false)
+  expect route(chase) == [0, 3] and chase.outcome == some(:reached_den)
+}
+
+test "holding on against a fresh marmot snaps even a new lace" {
+  var chase = Chase(trident())
+  play(edit chase, 500, true)
+  expect chase.outcome == some(:snapped(1)) and chase.tension > 10_000
+}
+
+test "it sits in a dead end until it's hauled out, and then chooses again" {
+  var chase = Chase(trident())
+  pump_to_fork(edit chase, 4000)
+  play(edit chase, 3000, false)
+  expect route(chase) == [0, 2] and chase.is_cornered() and chase.marmot.mood == :resting
+
+  for _ in 0..6000 {
+    if chase.trail.length < 39_000 { break }
+    chase.tick(chase.tension < 9000)
+  }
+
+  expect route(chase) == [0] and chase.marmot.strength < 2000
+
+  play(edit chase, 2000, false)
+  expect route(chase) == [0, 1] and chase.outcome == some(:boot_back)
+}
+
+test "the boot can't be hauled out by the entrance" {
+  var chase = Chase(trident())
+  for _ in 0..6000 { chase.tick(chase.tension < 9500) }
+  expect chase.outcome is none and chase.trail.length == head_start
+}
+
+test "a marmot that runs in circles takes all of the lace" {
+  var chase = Chase([tunnel(0, 0, 0)])
+  play(edit chase, 10_000, false)
+  expect chase.outcome == some(:out_of_lace) and chase.trail.legs.size == 12
+}
+
+test "a rock frays the stretches that slid over it, and far more if they were tight" {
+  // The rock starts 30 pixels behind the boot, and is 300 behind when the marmot gets to the fork.
+  var tight = Chase(trident(rocks: [100])), slack = Chase(trident(rocks: [100]))
+  pump_to_fork(edit tight, 5000)
+  pump_to_fork(edit slack, 0)
+  expect tight.lace.wear_on(2) > 1000 and tight.lace.wear_on(5) == 0
+  expect 0 < slack.lace.wear_on(2) < 200
+}
+
+test "a frayed stretch snaps under a load that a new one would hold" {
+  var chase = Chase([tunnel(0, 0, 1, length: 2000, rocks: [10, 12, 14])])
+  for _ in 0..3000 { chase.tick(chase.tension < 7000) }
+  expect chase.outcome == some(:snapped(2)) and chase.tension < 7100
+}
+
+// The button is held or left for up to two and a half seconds at a time.
+test "the marmot never jumps, and a slack lace never hauls it back" (turns: List<u8>) {
+  var chase = Chase(trident(rocks: [150, 300]))
+  for turn, ticks in turns {
+    for _ in 0..ticks {
+      (length, tension) = (chase.trail.length, chase.tension)
+      chase.tick(turn % 2 == 0)
+      expect (chase.trail.length - length).abs() <= 110
+      expect chase.trail.length >= head_start
+      if tension == 0 and turn % 2 == 1 { expect chase.trail.length >= length }
+    }
+  }
+}
