@@ -1,0 +1,58 @@
+import ../geometry/vector { xy }
+import ../rules/chase { Chase }
+import ../rules/fork { Urge, away_from_pull, way_for }
+import ./angler
+import ./level { Level }
+
+// A way out of each burrow.
+const routes: List<List<Int>> = [[0, 1, 3]]
+
+test "each burrow can be won" {
+  number = each(0..plans.size)
+  chase = angler.play(Level(plans[number]).tunnels, routes[number])
+  expect chase.outcome == some(:boot_back)
+  expect chase.trail.legs.map(leg => leg.tunnel.id) == routes[number]
+}
+
+test "no burrow is won by leaving the button alone, or by holding it down" {
+  var chase = Chase(Level(plans[each(0..plans.size)]).tunnels)
+  is_reeling = each(false, true)
+  for _ in 0..12_000 { chase.tick(is_reeling) }
+  expect chase.outcome != some(:boot_back)
+}
+
+test "tunnels go on only from junctions, and the marmot can be steered into every one" {
+  burrow = Level(plans[each(0..plans.size)]).tunnels
+  for tunnel in burrow {
+    expect tunnel.ways_on(burrow).is_empty() == (tunnel.ending != :junction)
+    for way in tunnel.ways_on(burrow) {
+      expect Urge.all.any(urge => way_for(urge, burrow, tunnel) == some(way))
+    }
+
+    expect tunnel.id == 0 or burrow.any(other => other.to == tunnel.from)
+  }
+}
+
+test "at every fork it's plain to see which way is straight on, and which is steepest" {
+  burrow = Level(plans[each(0..plans.size)]).tunnels
+  for tunnel in burrow {
+    straight = way_for(:bolt, burrow, tunnel) else continue
+    ways = tunnel.ways_on(burrow)
+    for way in ways {
+      expect ways.count(other => (other.leaving.down - way.leaving.down).abs() < 250) == 1
+      if way != straight {
+        expect away_from_pull(tunnel, straight) - away_from_pull(tunnel, way) > 150_000
+      }
+    }
+  }
+}
+
+test "the entrance and the exits are on the surface, and everything else is well under it" {
+  dug = Level(plans[each(0..plans.size)])
+  expect dug.ground_at(dug.entrance().x) == dug.entrance().y
+  for tunnel in dug.tunnels {
+    end = xy(F64(tunnel.to.x), F64(tunnel.to.y))
+    depth = end.y - dug.ground_at(end.x)
+    expect if tunnel.ending == :exit { depth == 0.0 } else { depth > 70.0 }
+  }
+}
