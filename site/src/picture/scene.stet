@@ -1,0 +1,43 @@
+// Puts the picture together.
+import browser
+import ../geometry/vector { Vector }
+import ../levels/level { Level }
+import ./camera { Camera }
+import ./earth
+import ./landscape
+import ./pen { Pen }
+
+// All that stands still in a level. It's painted once, and then copied into every frame.
+pub data Backdrop { name: Text, camera: Camera, density: F64, canvas: HTMLCanvasElement }
+
+// `density` is the canvas's pixels for each of the world's.
+pub fn Backdrop.new(level: Level, camera: Camera, density: F64) -> Backdrop {
+  (corner, size) = (camera.reach_corner(), camera.reach())
+  canvas = document.create_element("canvas")
+  canvas.width = (size.x * density).ceil()
+  canvas.height = (size.y * density).ceil()
+  pen = canvas.get_context("2d") else panic("a new canvas has a 2D context")
+  look_from(pen, corner, density)
+
+  seed = level.plan.name.size
+  landscape.draw_distance(pen, corner, size, seed)
+  landscape.draw_pines(pen, level, corner.x, corner.x + size.x, seed)
+  pen.save()
+  earth.draw_soil(pen, level, corner, size)
+  earth.draw_burrow(pen, level)
+  pen.restore()
+  landscape.draw_meadow(pen, level, corner.x, corner.x + size.x)
+  earth.draw_openings(pen, level)
+  Backdrop { name: level.plan.name, camera, density, canvas }
+}
+
+fn look_from(pen: Pen, corner: Vector, density: F64) {
+  pen.set_transform(density, 0, 0, density, -corner.x * density, -corner.y * density)
+}
+
+pub fn draw(pen: Pen, backdrop: Backdrop, level: Level) {
+  corner = backdrop.camera.corner_for(level.entrance())
+  offset = (backdrop.camera.reach_corner() - corner) * backdrop.density
+  pen.reset_transform()
+  pen.draw_image(backdrop.canvas, offset.x.round(), offset.y.round())
+}

@@ -1,0 +1,38 @@
+// The canvas, and the loop that paints it.
+import browser
+import ./levels/level { Level }
+import ./levels/plans { plans }
+import ./picture/camera { Camera }
+import ./picture/scene { Backdrop }
+
+pub view Stage() {
+  <canvas role="img" aria-label="The burrow" on.mount={await paint(element)}></canvas>
+}
+
+fn paint(canvas: HTMLCanvasElement) {
+  pen = canvas.get_context("2d") else return
+  level = Level(plans[0])
+  var backdrop: Backdrop? = none
+  loop {
+    _ = await Window.next_frame()
+    backdrop = fitted(canvas, level, backdrop)
+    if backdrop is some(ready) { scene.draw(pen, ready, level) }
+  }
+}
+
+// Keeps the canvas sharp at its size on the page, and gives a backdrop that suits it and the level.
+fn fitted(canvas: HTMLCanvasElement, level: Level, take current: Backdrop?) -> Backdrop? {
+  (width, height) = (F64(canvas.client_width), F64(canvas.client_height))
+  if width == 0.0 or height == 0.0 { return none }
+  sharpness = min(window.device_pixel_ratio, 2.0)
+  camera = Camera(width, height)
+  density = camera.scale * sharpness
+  if current is some(it)
+      and (it.name, it.camera, it.density) == (level.plan.name, camera, density) {
+    return current
+  }
+
+  canvas.width = (width * sharpness).round()
+  canvas.height = (height * sharpness).round()
+  Backdrop(level, camera, density)
+}
