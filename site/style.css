@@ -7,7 +7,15 @@
   --font-heading: "Iowan Old Style", Georgia, serif;
   --radius: 10px;
   --soil: #21150f;
+  --well: #3d2a1f;
+  --dust: #c4ab90;
   --cream: #f7ecd6;
+  --alarm: #ff6a55;
+
+  /* The marmot's three urges. The signs on the canvas have the same colors. */
+  --bolt: #c9a4ff;
+  --dive: #6cc4ff;
+  --climb: #8fe08a;
 }
 
 body { background: var(--soil) }
@@ -31,4 +39,5 @@ body { background: var(--soil) }
 h1 { margin: 0; font-size: 1.3rem; white-space: nowrap }
 
 .stage { position: relative }
-.stage canvas { position: absolute; inset: 0; width: 100%; height: 100% }
+.scene { position: absolute; inset: 0; cursor: pointer; user-select: none }
+.scene canvas { display: block; width: 100%; height: 100% }

@@ -1,7 +1,7 @@
 // The canvas, and the loop that paints it.
 import browser
+import ./game
 import ./levels/level { Level }
-import ./levels/plans { plans }
 import ./picture/camera { Camera }
 import ./picture/scene { Backdrop }
 
@@ -11,12 +11,11 @@ pub view Stage() {
 
 fn paint(canvas: HTMLCanvasElement) {
   pen = canvas.get_context("2d") else return
-  level = Level(plans[0])
   var backdrop: Backdrop? = none
   loop {
-    _ = await Window.next_frame()
-    backdrop = fitted(canvas, level, backdrop)
-    if backdrop is some(ready) { scene.draw(pen, ready, level) }
+    seconds = (await Window.next_frame()) / 1000.0
+    backdrop = fitted(canvas, game.level, backdrop)
+    if backdrop is some(ready) { scene.draw(pen, ready, game.level, game.chase, seconds) }
   }
 }
 

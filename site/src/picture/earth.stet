@@ -20,7 +20,7 @@ pub fn draw_soil(pen: Pen, level: Level, corner: Vector, size: Vector) {
   pen.clip()
   for layer, color in strata {
     top = if layer == 0 { 0.0 } else { 160.0 + 100.0 * F64(layer) }
-    shape(pen, color, xs.map(x => xy(x, top + ripple(x, layer))) + bottom)
+    shape(pen, color, xs.map(x => xy(x, top + ripple(x, layer))) + copy bottom)
   }
 
   for i in slots(corner.x, far.x, 2.2) {

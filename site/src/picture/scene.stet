@@ -1,11 +1,15 @@
 // Puts the picture together.
 import browser
 import ../geometry/vector { Vector }
-import ../levels/level { Level }
+import ../levels/level { Level, pixels }
+import ../rules/chase { Chase }
+import ./bootlace
 import ./camera { Camera }
 import ./earth
+import ./hiker
 import ./landscape
 import ./pen { Pen }
+import ./thief
 
 // All that stands still in a level. It's painted once, and then copied into every frame.
 pub data Backdrop { name: Text, camera: Camera, density: F64, canvas: HTMLCanvasElement }
@@ -35,9 +39,16 @@ fn look_from(pen: Pen, corner: Vector, density: F64) {
   pen.set_transform(density, 0, 0, density, -corner.x * density, -corner.y * density)
 }
 
-pub fn draw(pen: Pen, backdrop: Backdrop, level: Level) {
-  corner = backdrop.camera.corner_for(level.entrance())
+pub fn draw(pen: Pen, backdrop: Backdrop, level: Level, chase: Chase, seconds: F64) {
+  corner = backdrop.camera.corner_for(level.place_on(chase.trail, pixels(chase.trail.length)))
   offset = (backdrop.camera.reach_corner() - corner) * backdrop.density
   pen.reset_transform()
   pen.draw_image(backdrop.canvas, offset.x.round(), offset.y.round())
+  look_from(pen, corner, backdrop.density)
+
+  pose = hiker.reeling(chase)
+  bootlace.draw(pen, level, chase, hiker.stand(level) + pose.hands)
+  bootlace.draw_rubbing(pen, level, chase, seconds)
+  thief.draw_running(pen, level, chase, seconds)
+  hiker.draw(pen, level, chase, pose)
 }

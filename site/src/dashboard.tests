@@ -1,0 +1,52 @@
+import test_tabs { BrowserTab, css, wait }
+import ./playing { hold_space, open_game, strength, tension, text }
+
+with test_tabs
+
+// How much of a gauge's bar a part of it covers, in percent.
+fn share(tab: BrowserTab, gauge: Str, part: Str) -> F64 {
+  100.0 * tab.bounding_box(css("{gauge} {part}")).width
+    / tab.bounding_box(css("{gauge} .bar")).width
+}
+
+test "a chase starts with a fresh marmot and a new, slack lace" {
+  tab = open_game()
+  expect text(tab, ".strength") == "Marmot 100 fresh bracing"
+  expect text(tab, ".tension") == "Tension 0 slack snaps above 100"
+
+  // The boot is 130 pixels in, so some of the second stretch is out.
+  expect tab.texts(css("li.out")) == ["1", "2"] and tab.count(css(".lace li")) == 24
+}
+
+test "holding on tightens the lace and tires the marmot, and letting go slackens it" {
+  tab = open_game()
+  tab.key_down("space")
+  wait(1200ms)
+
+  // The tension rises toward 75 for 0.6 seconds, which makes 29, and then toward 130.
+  expect 60 <= tension(tab) <= 69 and text(tab, ".tension em") == "tight"
+  expect 92 <= strength(tab) <= 95
+  expect share(tab, ".tension", ".fill").is_near(F64(tension(tab)), 1.1)
+  expect share(tab, ".strength", ".fill").is_near(F64(strength(tab)), 1.1)
+  tab.key_up("space")
+  wait(1s)
+  expect tension(tab) == 0 and text(tab, ".tension em") == "slack"
+}
+
+test "a stretch keeps its wear after it has left the rock, and sets the lace's limit" {
+  tab = open_game()
+  tab.press("space")
+
+  // The rock is 267 pixels in, and the marmot gets to it in two seconds.
+  wait(2100ms)
+  expect tab.texts(css("li.on-rock")) == ["1"]
+  hold_space(tab, 1s)
+  wait(8s)
+  expect tab.texts(css("li.on-rock")) == ["5"]
+
+  holds = tab.name_of(css("li", text: "1")).strip_prefix("Stretch 1 holds ")?.to_int() else 0
+  expect 80 <= holds <= 92
+  expect text(tab, ".tension small") == "snaps above {holds}"
+  expect share(tab, ".tension", ".beyond").is_near(F64(100 - holds), 1.1)
+  expect tab.name_of(css("li", text: "7")) == "Stretch 7 holds 100"
+}

@@ -1,0 +1,48 @@
+// The page's state: which burrow is being played, how the chase stands, and who's holding the reel.
+import ./levels/level { Level }
+import ./levels/plans { plans }
+import ./rules/burrow { ticks_per_second }
+import ./rules/chase { Chase }
+
+const tick_ms = 1000.0 / F64(ticks_per_second)
+
+// After a stall, the game slows down and doesn't leap ahead of the player.
+const longest_frame_ms = 100.0
+
+pub type Phase = ready | playing | over
+
+// The reel turns for as long as any key or pointer is holding it.
+pub type Grip = key(Text) | pointer(Int)
+
+pub var level = Level(plans[0])
+pub var chase = Chase(@level.tunnels)
+pub var phase = Phase.ready
+var grips = Set<Grip>()
+
+pub live is_reeling = @phase == :playing and not @grips.is_empty()
+
+pub fn hold(grip: Grip) {
+  @grips.add(grip)
+  if @phase == :ready { @phase = :playing }
+}
+
+pub fn let_go(grip: Grip) { @grips.swap_remove(grip) }
+
+// The rules go in whole ticks, so a chase plays out the same way at any frame rate.
+task play {
+  run while @phase == :playing
+
+  var last_frame = await Window.next_frame()
+  var unspent_ms = 0.0
+  while @chase.outcome is none {
+    now = await Window.next_frame()
+    unspent_ms += min(now - last_frame, longest_frame_ms)
+    last_frame = now
+    while unspent_ms >= tick_ms {
+      @chase.tick(@is_reeling)
+      unspent_ms -= tick_ms
+    }
+  }
+
+  @phase = :over
+}
