@@ -5,9 +5,7 @@ import ./picture/bootlace { wear_color }
 import ./rules/burrow { point }
 import ./rules/fork { tight_from, winded_below }
 import ./rules/lace { Stretch, covers, is_out, stretch_count }
-
-// The tension gauge turns red this close to the lace's limit.
-pub const close_call = 15 * point
+import ./rules/outlook { is_straining }
 
 pub view Dashboard() {
   <footer class="dashboard">
@@ -51,7 +49,7 @@ view TensionGauge() {
   <section
     class="gauge tension"
     class.tight={@is_tight}
-    class.straining={@tension > 0 and @tension > @limit - close_call}
+    class.straining={is_straining(game.chase)}
     aria-label="The lace's tension"
   >
     <p>

@@ -9,6 +9,7 @@ import ./earth
 import ./hiker
 import ./landscape
 import ./pen { Pen }
+import ./signs
 import ./thief
 
 // All that stands still in a level. It's painted once, and then copied into every frame.
@@ -46,6 +47,7 @@ pub fn draw(pen: Pen, backdrop: Backdrop, level: Level, chase: Chase, seconds: F
   pen.draw_image(backdrop.canvas, offset.x.round(), offset.y.round())
   look_from(pen, corner, backdrop.density)
 
+  if chase.outcome is none { signs.draw(pen, level, chase, seconds) }
   pose = hiker.reeling(chase)
   bootlace.draw(pen, level, chase, hiker.stand(level) + pose.hands)
   bootlace.draw_rubbing(pen, level, chase, seconds)

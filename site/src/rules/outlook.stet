@@ -1,0 +1,39 @@
+// What lies ahead of the marmot, which is what the signs and the advice are about.
+import ./burrow { Tunnel, point }
+import ./chase { Chase, head_start }
+import ./fork { Urge }
+import ./lace { Stretch, lace_length, stretch_length }
+
+const close_call = 15 * point
+
+pub type Advice = let_go(Stretch) | wedged | reel_nearly_empty | dead_end | den | exit | fork(Urge)
+
+// The first tunnel from the marmot's own that ends at a fork, or that has no way on.
+pub fn last_without_choice(chase: Chase) -> Tunnel {
+  var tunnel = chase.trail.tip().tunnel
+
+  // The count keeps a ring of tunnels that has no fork from going on forever.
+  for _ in 0..chase.burrow.size {
+    [only] = tunnel.ways_on(chase.burrow) else break
+    tunnel = only
+  }
+
+  tunnel
+}
+
+pub fn is_straining(chase: Chase) -> Bool {
+  chase.tension > 0 and chase.tension > chase.limit() - close_call
+}
+
+// The one thing that the player most needs to know.
+pub fn advice(chase: Chase) -> Advice {
+  if is_straining(chase) { return :let_go(chase.weakest()) }
+  if chase.trail.length == head_start and chase.marmot.pace(chase.tension) < 0 { return :wedged }
+  if chase.trail.length > lace_length - 2 * stretch_length { return :reel_nearly_empty }
+  match last_without_choice(chase).ending {
+    :dead_end => :dead_end
+    :den => :den
+    :exit => :exit
+    :junction => :fork(chase.urge())
+  }
+}
