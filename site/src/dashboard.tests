@@ -29,7 +29,7 @@ test "holding on tightens the lace and tires the marmot, and letting go slackens
   expect share(tab, ".tension", ".fill").is_near(F64(tension(tab)), 1.1)
   expect share(tab, ".strength", ".fill").is_near(F64(strength(tab)), 1.1)
   tab.key_up("space")
-  wait(1s)
+  wait(1200ms)
   expect tension(tab) == 0 and text(tab, ".tension em") == "slack"
 }
 

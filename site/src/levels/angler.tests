@@ -1,13 +1,12 @@
 // A stand-in for a player, which shows that each burrow can be won at a human pace.
 import ../rules/burrow { Tunnel }
 import ../rules/chase { Chase }
-import ../rules/fork { Urge, way_for }
+import ../rules/fork { Urge, way_for, winded_below }
+import ../rules/marmot { full_strength }
 
-// It only changes its mind five times a second.
-pub const reaction_ticks = 20
-
-// `route` has the ids of the tunnels that it wants the marmot to take.
-pub fn play(take burrow: List<Tunnel>, route: [Int]) -> Chase {
+// `route` has the ids of the tunnels that it wants the marmot to take. It only changes its mind
+// once in every `reaction_ticks`.
+pub fn play(take burrow: List<Tunnel>, route: [Int], reaction_ticks: Int) -> Chase {
   var chase = Chase(burrow)
   while chase.outcome is none and chase.ticks < 12_000 {
     is_reeling = wants_to_reel(chase, route)
@@ -17,27 +16,40 @@ pub fn play(take burrow: List<Tunnel>, route: [Int]) -> Chase {
   chase
 }
 
-pub fn wants_to_reel(chase: Chase, route: [Int]) -> Bool {
-  (urges, distance) = next_turn(chase, route) else return false
-  is_running = chase.marmot.mood == :sprinting
-  if urges.has(:dive) { return false }
-  if urges.has(:bolt) {
-    return chase.marmot.mood != :resting and distance < 6000 and chase.tension < 5000
+// A fork on the route: the urges that would take it the right way, and how far off it is.
+data Turn { urges: List<Urge>, distance: Int }
+
+fn wants_to_reel(chase: Chase, route: [Int]) -> Bool {
+  turns = turns_ahead(chase, route)
+  next = turns.first() else return false
+  if next.urges.has(:bolt) and next.distance < 6000 {
+    is_urgent = chase.marmot.mood != :resting or next.distance < 2000
+    return is_urgent and chase.tension < 4200
   }
 
-  is_tired_enough = chase.marmot.strength < (if distance < 3000 { 3000 } else { 1500 })
-  is_running and not is_tired_enough and chase.tension < min(5500, chase.limit() - 2000)
+  // The lace takes a while to go slack, so it lets go well short of a fork that needs that.
+  is_ready = next.urges.has(:dive) or chase.marmot.strength < winded_below
+  if is_ready and next.distance < 6000 { return false }
+  chase.marmot.mood == :sprinting
+    and chase.marmot.strength > strength_to_leave(turns)
+    and chase.tension < min(7000, chase.limit() - 2000)
 }
 
-// The urges that would take the next fork the right way, and how far off that fork is.
-fn next_turn(chase: Chase, route: [Int]) -> (List<Urge>, Int)? {
-  var distance = chase.trail.tip().end() - chase.trail.length
+// It tires the marmot well ahead of a climb, but leaves it enough for any dive that comes first.
+fn strength_to_leave(turns: [Turn]) -> Int {
+  climb = turns.first_where(turn => turn.urges == [:climb]) else return full_strength
+  if turns.any(turn => turn.urges == [:dive] and turn.distance < climb.distance) { return 5500 }
+  if climb.distance < 15_000 { 3500 } else { 1000 }
+}
+
+fn turns_ahead(chase: Chase, route: [Int]) -> List<Turn> {
+  var turns = List<Turn>(), distance = chase.trail.tip().end() - chase.trail.length
   for step in chase.trail.legs.size..route.size {
     came_by = chase.burrow[route[step - 1]]
     urges = Urge.all.filter(urge => way_for(urge, chase.burrow, came_by)?.id == route[step])
-    if urges.size < Urge.all.size { return (urges, distance) }
+    if urges.size < Urge.all.size { turns.push(Turn { urges, distance }) }
     distance += chase.burrow[route[step]].length
   }
 
-  none
+  turns
 }

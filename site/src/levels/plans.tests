@@ -5,11 +5,19 @@ import ./angler
 import ./level { Level }
 
 // A way out of each burrow.
-const routes: List<List<Int>> = [[0, 1, 3]]
+const routes: List<List<Int>> = [
+  [0, 1, 3],
+  [0, 1],
+  [0, 2, 4],
+  [0, 1, 4, 5],
+  [0, 2, 3, 4, 6],
+  [0, 1, 4, 5],
+  [0, 1, 4, 7, 8, 11],
+]
 
-test "each burrow can be won" {
+test "each burrow can be won, even with a quarter of a second between one decision and the next" {
   number = each(0..plans.size)
-  chase = angler.play(Level(plans[number]).tunnels, routes[number])
+  chase = angler.play(Level(plans[number]).tunnels, routes[number], each(10, 15, 20, 25))
   expect chase.outcome == some(:boot_back)
   expect chase.trail.legs.map(leg => leg.tunnel.id) == routes[number]
 }

@@ -18,7 +18,7 @@ const brace_ticks = 60
 
 // How much harder than the marmot the reel can pull.
 const reel_advantage = 25 * point
-const slackening = 90
+const slackening = 60
 const recovery = 7
 
 pub data Marmot {
