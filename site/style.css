@@ -28,16 +28,6 @@ body { background: var(--soil) }
   color: var(--cream);
 }
 
-.game > header {
-  display: flex;
-  align-items: center;
-  gap: 16px;
-  height: 52px;
-  padding: 0 16px;
-}
-
-h1 { margin: 0; font-size: 1.3rem; white-space: nowrap }
-
 .stage { position: relative }
 .scene { position: absolute; inset: 0; cursor: pointer; user-select: none }
 .scene canvas { display: block; width: 100%; height: 100% }

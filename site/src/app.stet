@@ -1,9 +1,11 @@
 // Reeling In the Marmot: a game about getting a boot back by its lace.
+import ./cards
 import ./coach { Coach }
 import ./controls { Grippable }
 import ./dashboard { Dashboard }
 import ./game
 import ./stage { Stage }
+import ./top_bar { TopBar }
 
 view Page() {
   <main
@@ -11,10 +13,15 @@ view Page() {
     on.keydown={controls.press_key(event)}
     on.keyup={controls.release_key(event)}
   >
-    <header><h1>"Reeling In the Marmot"</h1></header>
+    <TopBar/>
     <div class="stage">
       <Grippable class="scene"><Stage/></Grippable>
-      if game.phase == :playing { <Coach/> }
+      match game.phase {
+        :ready => <cards.Briefing/>
+        :playing => <Coach/>
+        :finale => {}
+        :over => if game.chase.outcome is some(outcome) { <cards.Result outcome={outcome}/> }
+      }
     </div>
     <Dashboard/>
   </main>

@@ -9,21 +9,37 @@ const tick_ms = 1000.0 / F64(ticks_per_second)
 // After a stall, the game slows down and doesn't leap ahead of the player.
 const longest_frame_ms = 100.0
 
-pub type Phase = ready | playing | over
+// The ending plays for this long before its card appears.
+const finale_time = 1400ms
+
+pub type Phase = ready | playing | finale | over
 
 // The reel turns for as long as any key or pointer is holding it.
 pub type Grip = key(Text) | pointer(Int)
 
-pub var level = Level(plans[0])
+pub var number = 0
+pub var level = Level(plans[@number])
 pub var chase = Chase(@level.tunnels)
 pub var phase = Phase.ready
 var grips = Set<Grip>()
 
 pub live is_reeling = @phase == :playing and not @grips.is_empty()
 
+// Sets up a new chase in one of the burrows.
+pub fn open(burrow: Int) {
+  @number = burrow
+  @level = Level(plans[burrow])
+  @chase = Chase(@level.tunnels)
+  @phase = :ready
+}
+
+pub fn begin() {
+  if @phase == :ready { @phase = :playing }
+}
+
 pub fn hold(grip: Grip) {
   @grips.add(grip)
-  if @phase == :ready { @phase = :playing }
+  begin()
 }
 
 pub fn let_go(grip: Grip) { @grips.swap_remove(grip) }
@@ -44,5 +60,12 @@ task play {
     }
   }
 
+  @phase = :finale
+}
+
+task finish {
+  run while @phase == :finale
+
+  await sleep(finale_time)
   @phase = :over
 }

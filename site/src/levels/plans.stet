@@ -13,7 +13,7 @@ pub const plans: List<Plan> = [
 
 const front_porch = Plan {
   name: "The Front Porch",
-  hint: "Have the lace tight as the marmot reaches each fork, and it bolts straight on.",
+  hint: "A marmot has your boot, and you have the lace. Hold to reel, and let go for slack. Have the lace tight at each fork to send the thief straight on to the exit, but don't snap it.",
   par_seconds: 30,
   ground: [(0, 165), (170, 170), (520, 150), (800, 175), (1110, 165), (1280, 150)],
   passages: [

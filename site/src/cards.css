@@ -1,0 +1,24 @@
+.notice {
+  position: absolute;
+  inset: 10px 10px auto;
+  display: grid;
+  grid-template-columns: 1fr auto;
+  align-items: center;
+  column-gap: 24px;
+  box-sizing: border-box;
+  max-width: 780px;
+  margin: 0 auto;
+  padding: 12px 20px 14px;
+  border-radius: 14px;
+  background: #21150ff0;
+  box-shadow: 0 6px 24px #0005;
+  animation: arrive 0.25s ease-out;
+}
+
+h2 { margin: 0 0 3px; font-size: 1.4rem }
+p { margin: 0; font-size: 0.95rem; line-height: 1.35 }
+
+.buttons { display: grid; grid-area: 1 / 2 / span 3; gap: 8px; min-width: 124px }
+.buttons .primary { height: 44px; font-size: 1rem; font-weight: 700 }
+
+@keyframes arrive { from { opacity: 0 } }

@@ -1,0 +1,59 @@
+// The cards that come before and after a chase. They sit in the sky, and leave the burrow in view.
+import ./game
+import ./levels/plans { plans }
+import ./rules/burrow { point }
+import ./rules/chase { Outcome }
+import ./words { seconds }
+
+view Card(title: Str, children: view()) {
+  <section class="notice" aria-label={title}>
+    <h2>{title}</h2>
+    children()
+  </section>
+}
+
+pub view Briefing() {
+  <Card title="{game.number + 1}. {game.level.plan.name}">
+    <p>{game.level.plan.hint}</p>
+    <div class="buttons">
+      <button class="primary" autofocus on.click={game.begin()}>"Start"</button>
+    </div>
+  </Card>
+}
+
+pub view Result(outcome: Outcome) {
+  <Card title={headline(outcome)}>
+    <p role="status">{story(outcome)}</p>
+    <div class="buttons"><ResultButtons is_won={outcome == :boot_back}/></div>
+  </Card>
+}
+
+view ResultButtons(is_won: Bool) {
+  if is_won and game.number + 1 < plans.size {
+    <button class="primary" autofocus on.click={game.open(game.number + 1)}>"Next burrow"</button>
+    <button on.click={game.open(game.number)}>"Play again"</button>
+  } else {
+    <button class="primary" autofocus on.click={game.open(game.number)}>
+      if is_won { "Play again" } else { "Try again" }
+    </button>
+  }
+}
+
+table headline(outcome: Outcome) -> Str {
+  :boot_back   => "You got your boot back!"
+  :snapped(_)  => "Snap!"
+  :reached_den => "Your boot is now a bed"
+  :out_of_lace => "Out of lace"
+}
+
+fn story(outcome: Outcome) -> Text {
+  match outcome {
+    :boot_back => "The marmot gave it up after {seconds(game.chase.ticks)}."
+    :snapped(stretch) => {
+      holds = game.chase.lace.holds(stretch) / point
+      "Stretch {stretch} could hold {holds}, and the tension went past that. Reel in short pulls, and let go before the red line."
+    }
+    :reached_den => "The marmot got home. The signs at each fork show what it takes to turn it."
+    :out_of_lace => "The last stretch ran off the reel. Try for a shorter way out."
+  }
+}
