@@ -1,12 +1,7 @@
-import test_tabs { BrowserTab, wait }
-import ./playing { color, open_game }
+import test_tabs { wait }
+import ./playing { color, is_occupied, open_game }
 
 with test_tabs
-
-// Whether anything is drawn over the tunnel, in a cut across it.
-fn is_occupied(tab: BrowserTab, x: F64, y: F64) -> Bool {
-  List.filled_by(12, i => y - 4.0 + 2.0 * F64(i)).any(down => color(tab, x, down).r > 180)
-}
 
 test "the burrow is drawn as a cutaway under the sky" {
   tab = open_game()

@@ -42,7 +42,7 @@ view ResultButtons(is_won: Bool) {
 table headline(outcome: Outcome) -> Str {
   :boot_back   => "You got your boot back!"
   :snapped(_)  => "Snap!"
-  :reached_den => "Your boot is now a bed"
+  :reached_den => "Your boot is now a pillow"
   :out_of_lace => "Out of lace"
 }
 

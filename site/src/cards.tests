@@ -1,5 +1,5 @@
-import test_tabs { BrowserTab, becomes_true, css, wait }
-import ./playing { hold_space, open_game, tension, text, win_first_burrow }
+import test_tabs { becomes_true, css, wait }
+import ./playing { color, hold_space, is_occupied, open_game, tension, text, win_first_burrow }
 
 with test_tabs
 
@@ -10,6 +10,10 @@ test "a tight lace at both forks wins the first burrow, and leads on to the seco
   win_first_burrow(tab)
   expect text(tab, "h2") == "You got your boot back!"
   expect text(tab, ".notice p") == "The marmot gave it up after {text(tab, ".clock")}."
+
+  // The marmot is standing in the exit, and the lace has been reeled home.
+  expect color(tab, 1112.0, 145.0).r == 0xc9
+  expect not is_occupied(tab, 730.0, 372.0)
 
   tab.press("enter")
   expect text(tab, "h2") == "2. Short of Breath" and text(tab, ".clock") == "0.0 s"
@@ -36,7 +40,7 @@ test "a marmot that's left alone in the second burrow gets home" {
   tab.click("Burrow 2: Short of Breath")
   tab.click("Start")
   expect becomes_true(25s, () => tab.is_visible("Try again"))
-  expect text(tab, "h2") == "Your boot is now a bed"
+  expect text(tab, "h2") == "Your boot is now a pillow"
 }
 
 test "choosing a burrow drops the chase that's going on, and any card that it had coming" {

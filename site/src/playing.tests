@@ -1,5 +1,5 @@
 // Helpers for the page's tests.
-import test_tabs { BrowserTab, TestColor, becomes_true, css, open_tab, wait }
+import test_tabs { BrowserTab, TestColor, css, open_tab, wait }
 
 // At this size, a pixel of the canvas is a pixel of the world.
 pub fn open_game() -> BrowserTab {
@@ -31,24 +31,17 @@ pub fn hold_space(tab: BrowserTab, time: Duration) {
   tab.key_up("space")
 }
 
-// Left alone, the marmot would get to the first fork after 5.3 seconds. This pumps the reel from a
-// little before each fork until the marmot is past it.
+// The marmot rests just short of each fork, and this holds on as it sets off again.
 pub fn win_first_burrow(tab: BrowserTab) {
   tab.click("Start")
-  wait(3500ms)
-  pump(tab, 4s)
-  wait(1500ms)
-  for _ in 0..40 {
-    if text(tab, ".coach") == "That's the way out. Let it run!" { break }
-    pump(tab, 500ms)
-  }
-
-  expect becomes_true(15s, () => tab.is_visible("Next burrow"))
+  wait(5s)
+  hold_space(tab, 1200ms)
+  wait(4200ms)
+  hold_space(tab, 1300ms)
+  wait(9s)
 }
 
-// Keeps the tension near 45, by watching the gauge.
-fn pump(tab: BrowserTab, time: Duration) {
-  for _ in 0..time.ms() / 100 {
-    if tension(tab) < 45 { hold_space(tab, 100ms) } else { wait(100ms) }
-  }
+// Whether anything is drawn over the tunnel, in a cut across it.
+pub fn is_occupied(tab: BrowserTab, x: F64, y: F64) -> Bool {
+  List.filled_by(12, i => y - 4.0 + 2.0 * F64(i)).any(down => color(tab, x, down).r > 180)
 }

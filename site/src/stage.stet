@@ -4,6 +4,7 @@ import ./game
 import ./levels/level { Level }
 import ./picture/camera { Camera }
 import ./picture/scene { Backdrop }
+import ./rules/burrow { ticks_per_second }
 
 pub view Stage() {
   <canvas role="img" aria-label="The burrow" on.mount={await paint(element)}></canvas>
@@ -12,8 +13,16 @@ pub view Stage() {
 fn paint(canvas: HTMLCanvasElement) {
   pen = canvas.get_context("2d") else return
   var backdrop: Backdrop? = none
+  var ended_at = 0.0
   loop {
-    seconds = (await Window.next_frame()) / 1000.0
+    now = (await Window.next_frame()) / 1000.0
+    if game.chase.outcome is none { ended_at = now }
+    seconds = if game.chase.outcome is none {
+      F64(game.chase.ticks) / F64(ticks_per_second)
+    } else {
+      now - ended_at
+    }
+
     backdrop = fitted(canvas, game.level, backdrop)
     if backdrop is some(ready) { scene.draw(pen, ready, game.level, game.chase, seconds) }
   }

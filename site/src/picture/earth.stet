@@ -3,7 +3,7 @@ import browser
 import math { pi }
 import ../geometry/curve { Curve }
 import ../geometry/vector { Vector, polar, xy }
-import ../levels/level { Level, pixels, tunnel_radius }
+import ../levels/level { Level, pixels, tunnel_radius, world_width }
 import ./landscape { slots }
 import ./pen { Pen, disc, label, line, outline, oval, placed, scatter, shape, slab }
 
@@ -134,7 +134,7 @@ pub fn draw_openings(pen: Pen, level: Level) {
   for tunnel in level.tunnels {
     if tunnel.ending != :exit { continue }
     mouth = level.curves[tunnel.id].end()
-    board = mouth + xy(58.0, -38.0)
+    board = mouth + xy(if mouth.x > world_width - 100.0 { -66.0 } else { 58.0 }, -42.0)
     line(pen, "#6b4a2e", 4.0, [board, xy(board.x, level.ground_at(board.x))])
     slab(pen, "#1f7a45", board, 52.0, 22.0, 5.0)
     label(pen, "#f4fff0", "EXIT", board, 13.0)

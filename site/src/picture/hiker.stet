@@ -1,6 +1,6 @@
 // The hiker, who stands by the entrance in one boot and one sock.
 import browser
-import ../geometry/vector { Vector, polar, xy }
+import ../geometry/vector { Vector, ease, polar, xy }
 import ../levels/level { Level, pixels }
 import ../rules/chase { Chase }
 import ../rules/lace { holds_when_new }
@@ -25,6 +25,22 @@ pub fn reeling(chase: Chase) -> Pose {
     hips: xy(-12.0 * strain, -36.0 + 7.0 * strain),
     lean: 0.25 - 0.85 * strain,
     hands: xy(36.0 - 26.0 * strain, -46.0 - 4.0 * strain),
+  }
+}
+
+pub fn cheering(seconds: F64) -> Pose {
+  hop = xy(0.0, -12.0 * (seconds * 7.0).sin().abs())
+  Pose { hips: hop + xy(0.0, -38.0), lean: -0.1, hands: hop + xy(24.0, -82.0), feet: hop }
+}
+
+// With nothing left to pull against, the hiker sits down hard.
+pub fn falling(chase: Chase, seconds: F64) -> Pose {
+  (before, share) = (reeling(chase), ease(seconds / 0.3))
+  Pose {
+    hips: before.hips.toward(xy(-16.0, -8.0), share),
+    lean: before.lean + (-0.35 - before.lean) * share,
+    hands: before.hands.toward(xy(2.0, -26.0), share),
+    feet: xy(16.0 * share, 0.0),
   }
 }
 

@@ -1,11 +1,12 @@
 // Puts the picture together.
 import browser
 import ../geometry/vector { Vector }
-import ../levels/level { Level, pixels }
+import ../levels/level { Level }
 import ../rules/chase { Chase }
 import ./bootlace
 import ./camera { Camera }
 import ./earth
+import ./finale
 import ./hiker
 import ./landscape
 import ./pen { Pen }
@@ -40,16 +41,23 @@ fn look_from(pen: Pen, corner: Vector, density: F64) {
   pen.set_transform(density, 0, 0, density, -corner.x * density, -corner.y * density)
 }
 
+// `seconds` keeps the small movements going. Once the chase is over, it's the time since then.
 pub fn draw(pen: Pen, backdrop: Backdrop, level: Level, chase: Chase, seconds: F64) {
-  corner = backdrop.camera.corner_for(level.place_on(chase.trail, pixels(chase.trail.length)))
+  corner = backdrop.camera.corner_for(finale.focus(level, chase, seconds))
   offset = (backdrop.camera.reach_corner() - corner) * backdrop.density
   pen.reset_transform()
   pen.draw_image(backdrop.canvas, offset.x.round(), offset.y.round())
   look_from(pen, corner, backdrop.density)
+  match chase.outcome {
+    none => draw_chase(pen, level, chase, seconds)
+    some(outcome) => finale.draw(pen, level, chase, outcome, seconds)
+  }
+}
 
-  if chase.outcome is none { signs.draw(pen, level, chase, seconds) }
+fn draw_chase(pen: Pen, level: Level, chase: Chase, seconds: F64) {
   pose = hiker.reeling(chase)
-  bootlace.draw(pen, level, chase, hiker.stand(level) + pose.hands)
+  signs.draw(pen, level, chase, seconds)
+  bootlace.draw(pen, level, chase, bootlace.whole(chase, hiker.stand(level) + pose.hands))
   bootlace.draw_rubbing(pen, level, chase, seconds)
   thief.draw_running(pen, level, chase, seconds)
   hiker.draw(pen, level, chase, pose)

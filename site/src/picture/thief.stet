@@ -55,6 +55,41 @@ pub fn draw_running(pen: Pen, level: Level, chase: Chase, seconds: F64) {
   }
 }
 
+// It pops up out of a hole, as far as `risen` of its height, and scolds the hiker.
+pub fn draw_standing(pen: Pen, hole: Vector, risen: F64, seconds: F64) {
+  placed(pen, hole, 0.0, () => {
+    pen.begin_path()
+    pen.rect(-40, -90, 80, 93)
+    pen.clip()
+    pen.translate(0, 62.0 * (1.0 - risen))
+    pen.scale(-1, 1)
+    oval(pen, dark_fur, xy(0.0, -14.0), 20.0, 30.0)
+    oval(pen, fur, xy(3.0, -13.0), 16.0, 27.0)
+    oval(pen, pale_fur, xy(7.0, -9.0), 10.0, 18.0)
+    line(pen, dark_fur, 7.0, [
+      xy(3.0, -24.0),
+      xy(16.0, -20.0),
+      xy(23.0, -27.0 + 4.0 * (seconds * 14.0).sin()),
+    ])
+    placed(pen, xy(3.0, -46.0), -0.15, () => head(pen))
+  })
+}
+
+pub fn draw_asleep(pen: Pen, bed: Vector, seconds: F64) {
+  breath = (seconds * 2.5).sin()
+  placed(pen, bed + xy(-4.0, 12.0), 0.0, () => {
+    placed(pen, xy(26.0, 2.0), 0.0, () => boot(pen))
+    placed(pen, xy(-26.0, 8.0), -0.3, () => tail(pen, 0.0))
+    oval(pen, dark_fur, xy(-8.0, -breath), 27.0, 18.0 + breath)
+    oval(pen, fur, xy(-7.0, 3.0 - breath), 24.0, 15.0 + breath)
+    placed(pen, xy(14.0, -6.0), 0.3, () => {
+      head(pen)
+      disc(pen, fur, xy(4.0, -4.5), 3.4)
+      line(pen, ink, 1.3, [xy(1.0, -5.0), xy(4.0, -3.5), xy(7.0, -5.0)])
+    })
+  })
+}
+
 // Turns a part to a heading, and mirrors it if that would leave it upside down.
 fn facing(pen: Pen, origin: Vector, heading: Vector, draw: fn()) {
   placed(pen, origin, heading.angle(), () => {
