@@ -10,6 +10,7 @@
   --well: #3d2a1f;
   --dust: #c4ab90;
   --cream: #f7ecd6;
+  --gold: #ffd84d;
   --alarm: #ff6a55;
 
   /* The marmot's three urges. The signs on the canvas have the same colors. */

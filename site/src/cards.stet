@@ -3,6 +3,8 @@ import ./game
 import ./levels/plans { plans }
 import ./rules/burrow { point }
 import ./rules/chase { Outcome }
+import ./rules/score { lace_left }
+import ./stars { GoalList }
 import ./words { seconds }
 
 view Card(title: Str, children: view()) {
@@ -15,6 +17,7 @@ view Card(title: Str, children: view()) {
 pub view Briefing() {
   <Card title="{game.number + 1}. {game.level.plan.name}">
     <p>{game.level.plan.hint}</p>
+    <GoalList/>
     <div class="buttons">
       <button class="primary" autofocus on.click={game.begin()}>"Start"</button>
     </div>
@@ -24,6 +27,7 @@ pub view Briefing() {
 pub view Result(outcome: Outcome) {
   <Card title={headline(outcome)}>
     <p role="status">{story(outcome)}</p>
+    if outcome == :boot_back { <GoalList/> }
     <div class="buttons"><ResultButtons is_won={outcome == :boot_back}/></div>
   </Card>
 }
@@ -48,7 +52,7 @@ table headline(outcome: Outcome) -> Str {
 
 fn story(outcome: Outcome) -> Text {
   match outcome {
-    :boot_back => "The marmot gave it up after {seconds(game.chase.ticks)}."
+    :boot_back => "The marmot gave it up after {seconds(game.chase.ticks)}. Your weakest stretch holds {lace_left(game.chase)}."
     :snapped(stretch) => {
       holds = game.chase.lace.holds(stretch) / point
       "Stretch {stretch} could hold {holds}, and the tension went past that. Reel in short pulls, and let go before the red line."

@@ -9,7 +9,7 @@ test "a tight lace at both forks wins the first burrow, and leads on to the seco
   expect text(tab, "h2") == "1. The Front Porch"
   win_first_burrow(tab)
   expect text(tab, "h2") == "You got your boot back!"
-  expect text(tab, ".notice p") == "The marmot gave it up after {text(tab, ".clock")}."
+  expect text(tab, ".notice p").starts_with("The marmot gave it up after {text(tab, ".clock")}.")
 
   // The marmot is standing in the exit, and the lace has been reeled home.
   expect color(tab, 1112.0, 145.0).r == 0xc9

@@ -1,8 +1,10 @@
 // The page's state: which burrow is being played, how the chase stands, and who's holding the reel.
-import ./levels/level { Level }
+import storage
+import ./levels/level { Level, Plan }
 import ./levels/plans { plans }
 import ./rules/burrow { ticks_per_second }
 import ./rules/chase { Chase }
+import ./rules/score { Best, Records }
 
 const tick_ms = 1000.0 / F64(ticks_per_second)
 
@@ -17,13 +19,18 @@ pub type Phase = ready | playing | finale | over
 // The reel turns for as long as any key or pointer is holding it.
 pub type Grip = key(Text) | pointer(Int)
 
-pub var number = 0
+live records = storage.slot("records", Records {})
+
+// The page opens at the first burrow that hasn't been won.
+pub var number = plans.find_where(plan => best_in(plan) is none) else 0
 pub var level = Level(plans[@number])
 pub var chase = Chase(@level.tunnels)
 pub var phase = Phase.ready
 var grips = Set<Grip>()
 
 pub live is_reeling = @phase == :playing and not @grips.is_empty()
+
+pub fn best_in(plan: Plan) -> Best? { @records.value.burrows.get(plan.name) }
 
 // Sets up a new chase in one of the burrows.
 pub fn open(burrow: Int) {
@@ -61,6 +68,13 @@ task play {
   }
 
   @phase = :finale
+  if @chase.is_won() { record_win() }
+}
+
+fn record_win() {
+  name = @level.plan.name
+  win = Best { stars: @level.plan.goals.stars(@chase), ticks: Size(@chase.ticks) }
+  @records.change(it => it.add(name, win))
 }
 
 task finish {

@@ -13,6 +13,9 @@ nav button {
   text-align: center;
 }
 
+nav small { color: #a08668; font-size: 0.7rem; line-height: 1 }
+nav small.won { color: var(--gold) }
+nav [aria-pressed="true"] small.won { color: #9a5b00 }
 nav button:hover { background: #57402f }
 nav button[aria-pressed="true"] { background: var(--cream); color: var(--soil) }
 

@@ -2,6 +2,7 @@
 import ../geometry/curve { Curve }
 import ../geometry/vector { Vector, ease, xy }
 import ../rules/burrow { Direction, Ending, Spot, Tunnel, pixel }
+import ../rules/score { Goals }
 import ../rules/trail { Trail }
 
 pub const world_width = 1280.0
@@ -18,7 +19,7 @@ pub data Passage { through: List<(Int, Int)>, rocks: List<Int> = [], ending: End
 pub data Plan {
   name: Text,
   hint: Text,
-  par_seconds: Int,
+  goals: Goals,
   ground: List<(Int, Int)>,
   passages: List<Passage>,
 }

@@ -1,4 +1,5 @@
 // The burrows, in the order that they're played.
+import ../rules/score { Goals }
 import ./level { Passage, Plan }
 
 pub const plans: List<Plan> = [
@@ -14,7 +15,7 @@ pub const plans: List<Plan> = [
 const front_porch = Plan {
   name: "The Front Porch",
   hint: "A marmot has your boot, and you have the lace. Hold to reel, and let go for slack. Have the lace tight at each fork to send the thief straight on to the exit, but don't snap it.",
-  par_seconds: 30,
+  goals: Goals { seconds: 20, lace: 92 },
   ground: [(0, 165), (170, 170), (520, 150), (800, 175), (1110, 165), (1280, 150)],
   passages: [
     Passage { through: [(170, 170), (195, 265), (280, 350), (410, 385), (540, 375)], rocks: [55] },
@@ -34,7 +35,7 @@ const front_porch = Plan {
 const short_of_breath = Plan {
   name: "Short of Breath",
   hint: "Only a winded marmot climbs. Pump the reel while it sprints to tire it, then give it slack at the fork.",
-  par_seconds: 30,
+  goals: Goals { seconds: 35, lace: 65 },
   ground: [(0, 150), (160, 160), (450, 180), (760, 150), (1000, 160), (1280, 180)],
   passages: [
     Passage {
@@ -55,7 +56,7 @@ const short_of_breath = Plan {
 const three_ways = Plan {
   name: "Three Ways",
   hint: "Tight goes straight on. Slack goes down if it's fresh, and up if it's winded. You'll need two of the three.",
-  par_seconds: 30,
+  goals: Goals { seconds: 35, lace: 70 },
   ground: [(0, 185), (150, 175), (420, 150), (760, 160), (1050, 145), (1280, 170)],
   passages: [
     Passage { through: [(150, 175), (175, 275), (260, 355), (380, 372), (480, 370)], rocks: [50] },
@@ -74,7 +75,7 @@ const three_ways = Plan {
 const sump = Plan {
   name: "The Sump",
   hint: "The way out starts by going down, so don't tire the marmot too soon.",
-  par_seconds: 40,
+  goals: Goals { seconds: 45, lace: 60 },
   ground: [(0, 140), (140, 150), (400, 140), (700, 160), (940, 140), (1160, 155), (1280, 145)],
   passages: [
     Passage { through: [(140, 150), (165, 235), (255, 288), (390, 295)], rocks: [65] },
@@ -96,7 +97,7 @@ const sump = Plan {
 const flint_gallery = Plan {
   name: "Flint Gallery",
   hint: "Every rock behind the marmot saws at a stretch of its own. Tire it early, and spread the wear.",
-  par_seconds: 45,
+  goals: Goals { seconds: 45, lace: 50 },
   ground: [(0, 170), (140, 160), (380, 175), (680, 140), (920, 130), (1200, 170), (1280, 175)],
   passages: [
     Passage {
@@ -120,7 +121,7 @@ const flint_gallery = Plan {
 const roundabout = Plan {
   name: "The Roundabout",
   hint: "A fresh marmot goes round and round, and you have just 24 stretches of lace.",
-  par_seconds: 45,
+  goals: Goals { seconds: 35, lace: 70 },
   ground: [(0, 160), (140, 165), (420, 145), (700, 150), (950, 135), (1170, 160), (1280, 170)],
   passages: [
     Passage { through: [(140, 165), (165, 260), (250, 320), (360, 305), (450, 280)], rocks: [62] },
@@ -145,7 +146,7 @@ const roundabout = Plan {
 const old_warren = Plan {
   name: "The Old Warren",
   hint: "Forty generations of marmots dug this one. Plan your route before you take hold.",
-  par_seconds: 60,
+  goals: Goals { seconds: 40, lace: 50 },
   ground: [(0, 135), (130, 145), (400, 130), (700, 120), (950, 125), (1200, 165), (1280, 185)],
   passages: [
     Passage { through: [(130, 145), (148, 228), (220, 288), (340, 298)], rocks: [68] },

@@ -22,6 +22,16 @@ test "each burrow can be won, even with a quarter of a second between one decisi
   expect chase.trail.legs.map(leg => leg.tunnel.id) == routes[number]
 }
 
+test "each burrow's three stars can be won in one chase" {
+  number = each(0..plans.size)
+  expect plans[number].goals.stars(angler.play(Level(plans[number]).tunnels, routes[number], 15))
+    == 3
+}
+
+test "each burrow has a name of its own, which its records are saved under" {
+  expect Set.of(plans.map(plan => plan.name)).size == plans.size
+}
+
 test "no burrow is won by leaving the button alone, or by holding it down" {
   var chase = Chase(Level(plans[each(0..plans.size)]).tunnels)
   is_reeling = each(false, true)

@@ -51,6 +51,9 @@ pub fn Chase.new(take burrow: List<Tunnel>) -> Chase {
   Chase { burrow, trail, lace: Lace(), marmot: Marmot {}, tension: 0, ticks: 0, outcome: none }
 }
 
+// Keep this a pattern. In a page, Stet 56 takes `none == some(:boot_back)` to be true.
+pub fn Chase.is_won(self) -> Bool { @outcome is some(:boot_back) }
+
 // What the marmot would do if it came to a fork now.
 pub fn Chase.urge(self) -> Urge { urge_from(@tension, @marmot.strength) }
 

@@ -1,0 +1,46 @@
+// Stars, and the player's best results.
+import json { Json }
+import ./burrow { point, ticks_per_second }
+import ./chase { Chase }
+import ./lace { lace_length }
+
+pub type Stars = Int where 0 <= it <= 3
+
+// A win earns one star, and another for each of these that it meets.
+pub data Goals { seconds: Int, lace: Int }
+
+// What the weakest stretch holds, in whole points. That counts the lace that's back on the reel.
+pub fn lace_left(chase: Chase) -> Int { chase.lace.holds(chase.lace.weakest(lace_length)) / point }
+
+pub fn Goals.is_quick(self, chase: Chase) -> Bool { chase.ticks <= @seconds * ticks_per_second }
+pub fn Goals.is_gentle(self, chase: Chase) -> Bool { lace_left(chase) >= @lace }
+
+pub fn Goals.stars(self, chase: Chase) -> Stars {
+  claim (result > 0) == (chase.outcome == some(:boot_back))
+
+  if not chase.is_won() { return 0 }
+  1 + [@is_quick(chase), @is_gentle(chase)].count(is_met => is_met)
+}
+
+// The most stars and the best time needn't come from the same chase.
+pub data Best { stars: Stars, ticks: Size }
+pub Best is Json
+
+// Each burrow that has been won, by its name.
+pub data Records { burrows: Map<Text, Best> = Map() }
+pub Records is Json
+
+pub fn Records.add(edit self, burrow: Str, win: Best) {
+  claim @burrows.get(burrow) is some(best) and best.stars >= win.stars and best.ticks <= win.ticks
+
+  // No record is ever lost or made worse.
+  claim every name, before in old @burrows {
+    @burrows.get(name) is some(after)
+      and after.stars >= before.stars
+      and after.ticks <= before.ticks
+  }
+
+  edit best = @burrows.get_or_insert(burrow, win)
+  best.stars = max(best.stars, win.stars)
+  best.ticks = min(best.ticks, win.ticks)
+}

@@ -1,0 +1,37 @@
+import test_tabs { css, open_blank_tab, wait }
+import ./playing { hold_space, open_game, text, win_first_burrow }
+
+with test_tabs
+
+test "a win's stars and time are shown, and are still there after a reload" {
+  set_time_limit(120s)
+  tab = open_game()
+  expect tab.texts(css(".goals li"))
+    == ["☆ Boot back", "☆ Within 20 s", "☆ Weakest stretch 92 or more"]
+  win_first_burrow(tab)
+  expect text(tab, ".clock") == "17.9 s" and text(tab, ".tension small") == "snaps above 90"
+  expect text(tab, ".notice p")
+    == "The marmot gave it up after 17.9 s. Your weakest stretch holds 90."
+  expect tab.texts(css(".goals li"))
+    == ["★ Boot back", "★ Within 20 s", "☆ Weakest stretch 92 or more"]
+
+  tab.reload()
+  expect tab.texts(css("nav small"))[..2] == ["★★☆", "☆☆☆"]
+  expect text(tab, "h2") == "2. Short of Breath"
+  tab.click(css("nav button", showing: "1"))
+  expect text(tab, ".best") == "Best 17.9 s"
+}
+
+test "a lost chase earns nothing" {
+  tab = open_game()
+  hold_space(tab, 4s)
+  expect text(tab, "h2") == "Snap!" and tab.stored(:local, "records") is none
+}
+
+test "records that can't be read don't stop the game" {
+  tab = open_blank_tab()
+  tab.store(:local, "records", `{"burrows":{"The Front Porch":{"stars":9,"ticks":-1}}}`)
+  tab.visit("/")
+  wait(100ms)
+  expect text(tab, "h2") == "1. The Front Porch" and tab.texts(css("nav small"))[0] == "☆☆☆"
+}
