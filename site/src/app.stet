@@ -1,9 +1,11 @@
 // Reeling In the Marmot: a game about getting a boot back by its lace.
+import widgets/tooltips { Tooltips }
 import ./cards
 import ./coach { Coach }
 import ./controls { Grippable }
 import ./dashboard { Dashboard }
 import ./game
+import ./help { Help }
 import ./stage { Stage }
 import ./top_bar { TopBar }
 
@@ -19,10 +21,13 @@ view Page() {
       match game.phase {
         :ready => <cards.Briefing/>
         :playing => <Coach/>
+        :paused => <cards.Paused/>
         :finale => {}
         :over => if game.chase.outcome is some(outcome) { <cards.Result outcome={outcome}/> }
       }
     </div>
     <Dashboard/>
+    if controls.shows_help { <Help on.close={controls.close_help()}/> }
+    <Tooltips/>
   </main>
 }

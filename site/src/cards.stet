@@ -24,6 +24,15 @@ pub view Briefing() {
   </Card>
 }
 
+pub view Paused() {
+  <Card title="Paused">
+    <p>{game.level.plan.hint}</p>
+    <div class="buttons">
+      <button class="primary" autofocus on.click={game.begin()}>"Resume"</button>
+    </div>
+  </Card>
+}
+
 pub view Result(outcome: Outcome) {
   <Card title={headline(outcome)}>
     <p role="status">{story(outcome)}</p>

@@ -1,16 +1,51 @@
-// The ways to hold the reel.
+// The ways to hold the reel, and the game's other commands.
+import widgets/shortcuts { Command }
 import ./game
 
-// Space works wherever the focus is, so that a click on some other button can't take it away.
+pub type Action = pause | restart | help
+
+pub const commands: List<Command<Action>> = [
+  Command { id: :pause, label: "Pause or resume", keys: "p" },
+  Command { id: :restart, label: "Start this burrow again", keys: "r" },
+  Command { id: :help, label: "How to play", keys: "h" },
+]
+
+pub var shows_help = false
+var listener = shortcuts.Listener()
+
+pub fn perform(action: Action) {
+  match action {
+    :pause => if game.phase == :paused { game.begin() } else { game.pause() }
+    :restart => game.open(game.number)
+    :help => {
+      game.pause()
+      @shows_help = true
+    }
+  }
+}
+
+pub fn close_help() { @shows_help = false }
+
+// Space reels wherever the focus is, so that a click on some other button can't take it away. A key
+// that repeats does nothing, or it would press the button on the card that ends a chase.
 pub fn press_key(event: KeyEvent) {
-  if event.key != " " { return }
-  event.prevent_default()
-  if not event.repeat { game.hold(:key(event.key)) }
+  if event.key == " " or (event.repeat and event.key == "Enter") { event.prevent_default() }
+  if event.repeat { return }
+  if event.key == " " { game.hold(:key(event.key)) }
+  if @listener.press(event, commands) is some(action) { perform(action) }
 }
 
 pub fn release_key(event: KeyEvent) {
-  if event.key == " " { event.prevent_default() }
+  if event.key == " " and not @shows_help { event.prevent_default() }
   game.let_go(:key(event.key))
+}
+
+// A key that's let go in another window is never reported, so leaving lets go of everything.
+task pause_when_away {
+  loop {
+    await Window.wait_for(["blur", "visibilitychange"])
+    game.pause()
+  }
 }
 
 // An area that reels in while it's pressed. With a handler for moves, it hears the pointer lift

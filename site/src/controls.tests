@@ -1,5 +1,5 @@
 import test_tabs { css, wait }
-import ./playing { is_reeling, open_game, tension }
+import ./playing { is_reeling, open_game, tension, text }
 
 with test_tabs
 
@@ -43,4 +43,59 @@ test "a touch that's interrupted lets go" {
   expect is_reeling(tab)
   tab.cancel_touch()
   expect not is_reeling(tab)
+}
+
+test "a pause stops the clock and lets go of the reel, and the next press carries on" {
+  tab = open_game()
+  tab.key_down("space")
+  wait(500ms)
+  tab.press("p")
+  (clock, pull) = (text(tab, ".clock"), tension(tab))
+  wait(2s)
+  expect text(tab, "h2") == "Paused" and (text(tab, ".clock"), tension(tab)) == (clock, pull)
+  tab.click("Resume")
+  expect not is_reeling(tab)
+
+  tab.key_up("space")
+  tab.click("Pause")
+  tab.key_down("space")
+  wait(500ms)
+  expect is_reeling(tab) and tension(tab) > pull
+}
+
+test "leaving the tab pauses the chase" {
+  tab = open_game()
+  tab.key_down("space")
+  tab.hide()
+  tab.show()
+  expect text(tab, "h2") == "Paused" and not is_reeling(tab)
+}
+
+test "the help pauses the chase, and Space closes it without reeling" {
+  tab = open_game()
+  tab.click("Start")
+  tab.press("h")
+  expect tab.is_visible("Start this burrow again")
+  tab.press_in("Got it", "space")
+  expect text(tab, "h2") == "Paused"
+}
+
+test "R starts the burrow again" {
+  tab = open_game()
+  tab.key_down("space")
+  wait(1s)
+  tab.press("r")
+  tab.key_repeat("space")
+  wait(500ms)
+  expect text(tab, "h2") == "1. The Front Porch" and tension(tab) == 0
+}
+
+test "Enter that's still held when the lace snaps doesn't press Try again" {
+  tab = open_game()
+  tab.focus("Hold to reel")
+  tab.key_down("enter")
+  wait(4s)
+  expect tab.is_focused("Try again")
+  tab.key_repeat("enter")
+  expect text(tab, "h2") == "Snap!"
 }

@@ -14,7 +14,7 @@ const longest_frame_ms = 100.0
 // The ending plays for this long before its card appears.
 const finale_time = 1400ms
 
-pub type Phase = ready | playing | finale | over
+pub type Phase = ready | playing | paused | finale | over
 
 // The reel turns for as long as any key or pointer is holding it.
 pub type Grip = key(Text) | pointer(Int)
@@ -40,8 +40,14 @@ pub fn open(burrow: Int) {
   @phase = :ready
 }
 
+// Starts the chase, or carries on with it.
 pub fn begin() {
-  if @phase == :ready { @phase = :playing }
+  if @phase is :ready | :paused { @phase = :playing }
+}
+
+pub fn pause() {
+  @grips = Set<Grip>()
+  if @phase == :playing { @phase = :paused }
 }
 
 pub fn hold(grip: Grip) {

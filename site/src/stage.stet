@@ -4,7 +4,6 @@ import ./game
 import ./levels/level { Level }
 import ./picture/camera { Camera }
 import ./picture/scene { Backdrop }
-import ./rules/burrow { ticks_per_second }
 
 pub view Stage() {
   <canvas role="img" aria-label="The burrow" on.mount={await paint(element)}></canvas>
@@ -13,15 +12,17 @@ pub view Stage() {
 fn paint(canvas: HTMLCanvasElement) {
   pen = canvas.get_context("2d") else return
   var backdrop: Backdrop? = none
-  var ended_at = 0.0
+  var last_frame = await Window.next_frame()
+  var seconds = 0.0, had_ended = false
   loop {
-    now = (await Window.next_frame()) / 1000.0
-    if game.chase.outcome is none { ended_at = now }
-    seconds = if game.chase.outcome is none {
-      F64(game.chase.ticks) / F64(ticks_per_second)
-    } else {
-      now - ended_at
-    }
+    now = await Window.next_frame()
+    if game.phase != :paused { seconds += (now - last_frame) / 1000.0 }
+    last_frame = now
+
+    // An ending is timed from the moment that the chase is over.
+    has_ended = game.chase.outcome is not none
+    if has_ended and not had_ended { seconds = 0.0 }
+    had_ended = has_ended
 
     backdrop = fitted(canvas, game.level, backdrop)
     if backdrop is some(ready) { scene.draw(pen, ready, game.level, game.chase, seconds) }

@@ -1,4 +1,6 @@
 // The title, the choice of burrows, the clock and the buttons.
+import icons { Icon }
+import ./controls { Action }
 import ./game
 import ./levels/plans { plans }
 import ./stars { star_row }
@@ -7,21 +9,49 @@ import ./words { seconds }
 pub view TopBar() {
   <header>
     <h1>"Reeling In the Marmot"</h1>
-    <nav aria-label="Burrows">
-      for number, plan in plans key number {
-        stars = game.best_in(plan)?.stars else 0
-        <button
-          class="plain"
-          aria-label="Burrow {number + 1}: {plan.name}"
-          aria-description="{stars} of 3 stars"
-          aria-pressed={number == game.number}
-          on.click={game.open(number)}
-        >
-          <b>{number + 1}</b>
-          <small class.won={stars > 0} aria-hidden="true">{star_row(stars)}</small>
-        </button>
-      }
-    </nav>
-    <p class="clock" role="timer">{seconds(game.chase.ticks)}</p>
+    <Burrows/>
+    <Stopwatch/>
+    <Tool action={:pause} label="Pause" keys="P" disabled={game.phase != :playing}>
+      <Icon name={icons.pause}/>
+    </Tool>
+    <Tool action={:restart} label="Start again" keys="R"><Icon name={icons.rotate_ccw}/></Tool>
+    <Tool action={:help} label="How to play" keys="H">
+      <Icon name={icons.circle_question_mark}/>
+    </Tool>
   </header>
+}
+
+view Tool(action: Action, label: Str, keys: Str, children: view(), ...button) {
+  <button
+    ...
+    class="ghost icon"
+    aria-label={label}
+    data-tip={label}
+    data-tip-keys={keys}
+    on.click={controls.perform(action)}
+  >
+    children()
+  </button>
+}
+
+view Burrows() {
+  <nav aria-label="Burrows">
+    for number, plan in plans key number {
+      stars = game.best_in(plan)?.stars else 0
+      <button
+        class="plain"
+        aria-label="Burrow {number + 1}: {plan.name}"
+        aria-description="{stars} of 3 stars"
+        aria-pressed={number == game.number}
+        on.click={game.open(number)}
+      >
+        <b>{number + 1}</b>
+        <small class.won={stars > 0} aria-hidden="true">{star_row(stars)}</small>
+      </button>
+    }
+  </nav>
+}
+
+view Stopwatch() {
+  <p class="clock" role="timer">{seconds(game.chase.ticks)}</p>
 }
