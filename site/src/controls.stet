@@ -1,12 +1,14 @@
 // The ways to hold the reel, and the game's other commands.
 import widgets/shortcuts { Command }
 import ./game
+import ./sound
 
-pub type Action = pause | restart | help
+pub type Action = pause | restart | mute | help
 
 pub const commands: List<Command<Action>> = [
   Command { id: :pause, label: "Pause or resume", keys: "p" },
   Command { id: :restart, label: "Start this burrow again", keys: "r" },
+  Command { id: :mute, label: "Turn the sound on or off", keys: "m" },
   Command { id: :help, label: "How to play", keys: "h" },
 ]
 
@@ -17,6 +19,7 @@ pub fn perform(action: Action) {
   match action {
     :pause => if game.phase == :paused { game.begin() } else { game.pause() }
     :restart => game.open(game.number)
+    :mute => sound.toggle()
     :help => {
       game.pause()
       @shows_help = true

@@ -99,3 +99,12 @@ test "Enter that's still held when the lace snaps doesn't press Try again" {
   tab.key_repeat("enter")
   expect text(tab, "h2") == "Snap!"
 }
+
+test "the sound stays off after a reload" {
+  tab = open_game()
+  tab.click("Turn the sound off")
+  tab.reload()
+  expect tab.is_visible("Turn the sound on")
+  tab.press("m")
+  expect tab.is_visible("Turn the sound off")
+}

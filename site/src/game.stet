@@ -1,10 +1,12 @@
 // The page's state: which burrow is being played, how the chase stands, and who's holding the reel.
 import storage
+import ./cues { cues_between }
 import ./levels/level { Level, Plan }
 import ./levels/plans { plans }
 import ./rules/burrow { ticks_per_second }
 import ./rules/chase { Chase }
 import ./rules/score { Best, Records }
+import ./sound
 
 const tick_ms = 1000.0 / F64(ticks_per_second)
 
@@ -42,6 +44,7 @@ pub fn open(burrow: Int) {
 
 // Starts the chase, or carries on with it.
 pub fn begin() {
+  sound.wake()
   if @phase is :ready | :paused { @phase = :playing }
 }
 
@@ -67,14 +70,19 @@ task play {
     now = await Window.next_frame()
     unspent_ms += min(now - last_frame, longest_frame_ms)
     last_frame = now
-    while unspent_ms >= tick_ms {
-      @chase.tick(@is_reeling)
-      unspent_ms -= tick_ms
-    }
+    ticks = (unspent_ms / tick_ms).floor()
+    unspent_ms -= ticks * tick_ms
+    advance(ticks.to_int_clamped())
   }
 
   @phase = :finale
   if @chase.is_won() { record_win() }
+}
+
+fn advance(ticks: Int) {
+  before = copy @chase
+  for _ in 0..ticks { @chase.tick(@is_reeling) }
+  for cue in cues_between(before, @chase) { sound.play(cue, @chase.tension) }
 }
 
 fn record_win() {

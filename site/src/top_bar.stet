@@ -3,6 +3,7 @@ import icons { Icon }
 import ./controls { Action }
 import ./game
 import ./levels/plans { plans }
+import ./sound
 import ./stars { star_row }
 import ./words { seconds }
 
@@ -15,6 +16,13 @@ pub view TopBar() {
       <Icon name={icons.pause}/>
     </Tool>
     <Tool action={:restart} label="Start again" keys="R"><Icon name={icons.rotate_ccw}/></Tool>
+    <Tool
+      action={:mute}
+      label="Turn the sound {if sound.is_muted { "on" } else { "off" }}"
+      keys="M"
+    >
+      <Icon name={if sound.is_muted { icons.volume_x } else { icons.volume_2 }}/>
+    </Tool>
     <Tool action={:help} label="How to play" keys="H">
       <Icon name={icons.circle_question_mark}/>
     </Tool>
