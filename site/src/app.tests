@@ -1,4 +1,4 @@
-import test_tabs { wait }
+import test_tabs { css, wait }
 import ./playing { color, is_occupied, open_game }
 
 with test_tabs
@@ -18,4 +18,29 @@ test "the marmot waits for the first press, and then draws the lace down the tun
   wait(10s)
   expect is_occupied(tab, 410.0, 385.0) and is_occupied(tab, 580.0, 435.0)
   expect not is_occupied(tab, 730.0, 372.0)
+}
+
+test "the page fits a phone either way up" {
+  tab = open_game()
+  (width, height) = each((360, 640), (844, 390))
+  tab.resize(width, height)
+  tab.click("Start")
+  wait(200ms)
+  expect not tab.overflows_horizontally(css("html, header, footer, .gauge"))
+  button = tab.bounding_box("Hold to reel")
+  expect button.y + button.height <= F64(height)
+}
+
+test "a screen that's too narrow for the burrow has a map of it" {
+  tab = open_game()
+  tab.resize(360, 640)
+  wait(200ms)
+
+  // The map is 140 pixels wide, and has a green dot for the exit.
+  expect color(tab, 212.0 + 1110.0 * 140.0 / 1280.0, 70.0).g == 0xdc
+}
+
+test "random clicks and keys never break the page" {
+  set_time_limit(120s)
+  open_game().run_random_steps(40)
 }

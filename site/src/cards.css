@@ -22,3 +22,14 @@ p { margin: 0; font-size: 0.95rem; line-height: 1.35 }
 .buttons .primary { height: 44px; font-size: 1rem; font-weight: 700 }
 
 @keyframes arrive { from { opacity: 0 } }
+
+/* On a narrow screen the card would hide the hiker, so it goes at the bottom. */
+@media (max-width: 720px) {
+  .notice { inset: auto 8px 8px; grid-template-columns: 1fr; padding: 10px 14px 12px }
+  .buttons { grid-area: auto; grid-auto-flow: column; margin-top: 8px }
+}
+
+@media (max-width: 720px), (max-height: 480px) {
+  h2 { font-size: 1.1rem }
+  p { font-size: 0.82rem }
+}

@@ -16,3 +16,7 @@
 .dive { color: var(--dive) }
 .climb { color: var(--climb) }
 .alarm { background: #b8281a; color: white }
+
+@media (max-width: 720px), (max-height: 480px) {
+  .coach { top: 6px; padding: 5px 14px; font-size: 0.85rem; line-height: 1.35 }
+}

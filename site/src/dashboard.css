@@ -77,3 +77,28 @@ li.on-rock::after {
   border-width: 0 7px 9px;
   border-bottom-color: #b4bcc4;
 }
+
+@media (max-width: 900px) {
+  .dashboard { grid-template-columns: 1fr 1fr auto; column-gap: 14px; padding-inline: 12px }
+  .strength small, .lace small { display: none }
+  ol { gap: 2px }
+}
+
+/* The button goes at the bottom, under a thumb. */
+@media (max-width: 640px) {
+  .dashboard { grid-template-columns: auto 1fr; height: auto; column-gap: 10px }
+  .strength { width: 142px }
+  .gauge p { gap: 4px; font-size: 0.78rem }
+  .gauge small { font-size: 0.68rem }
+  .reel { grid-column: 1 / -1; order: 1; margin-top: 4px }
+  li { height: 26px }
+  li span { font-size: 0.55rem }
+}
+
+@media (max-height: 480px) {
+  .dashboard { height: auto; row-gap: 5px; padding-block: 4px 11px }
+  .gauge p { margin-bottom: 1px }
+  .bar { height: 12px }
+  button { height: 36px }
+  li { height: 20px }
+}

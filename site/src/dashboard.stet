@@ -57,7 +57,11 @@ view TensionGauge() {
       <em>
         if @is_tight { "tight" } else { "slack" }
       </em>
-      <small>"snaps above {@limit / point}"</small>
+      <small>
+        <span class="wide-only">"snaps above "</span>
+        <span class="narrow-only">"limit "</span>
+        {@limit / point}
+      </small>
     </p>
     <Bar amount={@tension} mark={tight_from} limit={@limit}/>
   </section>

@@ -8,6 +8,7 @@ import ./camera { Camera }
 import ./earth
 import ./finale
 import ./hiker
+import ./inset
 import ./landscape
 import ./pen { Pen }
 import ./signs
@@ -51,6 +52,11 @@ pub fn draw(pen: Pen, backdrop: Backdrop, level: Level, chase: Chase, seconds: F
   match chase.outcome {
     none => draw_chase(pen, level, chase, seconds)
     some(outcome) => finale.draw(pen, level, chase, outcome, seconds)
+  }
+
+  if chase.outcome is none and backdrop.camera.is_narrow() {
+    look_from(pen, Vector {}, backdrop.density / backdrop.camera.scale)
+    inset.draw(pen, backdrop.camera, level, chase)
   }
 }
 
