@@ -13,7 +13,7 @@ fn words(advice: Advice) -> Text {
     :let_go(stretch) => "Let go! Stretch {stretch} is about to snap."
     :wedged => "The boot won't come out backward. Let the marmot run."
     :reel_nearly_empty => "The reel is nearly empty!"
-    :dead_end => "A dead end. Haul it back past the fork, and ease off when it sprints."
+    :dead_end => "A dead end. Haul it back past the fork, but stay under the red line."
     :den => "It's making for its den! Haul it back past the fork."
     :exit => "That's the way out. Let it run!"
     :fork(:bolt) => "The lace is tight, so it will bolt straight on."

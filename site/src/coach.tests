@@ -8,7 +8,7 @@ const violet = TestColor { r: 0xc9, g: 0xa4, b: 0xff, a: 255 }
 
 // A lit sign is filled with its color. These points are just above the words on two of the signs.
 fn lit_signs(tab: BrowserTab) -> (Bool, Bool) {
-  (color(tab, 650.0, 344.0) == violet, color(tab, 596.0, 464.0) == blue)
+  (color(tab, 650.0, 320.0) == violet, color(tab, 596.0, 462.0) == blue)
 }
 
 test "the advice and the signs both say which way the marmot would go" {

@@ -7,7 +7,10 @@ import ../rules/marmot { full_strength }
 // `route` has the ids of the tunnels that it wants the marmot to take. It only changes its mind
 // once in every `reaction_ticks`.
 pub fn play(take burrow: List<Tunnel>, route: [Int], reaction_ticks: Int) -> Chase {
-  var chase = Chase(burrow)
+  play_on(Chase(burrow), route, reaction_ticks)
+}
+
+pub fn play_on(take chase: Chase, route: [Int], reaction_ticks: Int) -> Chase {
   while chase.outcome is none and chase.ticks < 12_000 {
     is_reeling = wants_to_reel(chase, route)
     for _ in 0..reaction_ticks { chase.tick(is_reeling) }
@@ -19,7 +22,10 @@ pub fn play(take burrow: List<Tunnel>, route: [Int], reaction_ticks: Int) -> Cha
 // A fork on the route: the urges that would take it the right way, and how far off it is.
 data Turn { urges: List<Urge>, distance: Int }
 
-fn wants_to_reel(chase: Chase, route: [Int]) -> Bool {
+pub fn wants_to_reel(chase: Chase, route: [Int]) -> Bool {
+  is_astray = not route.has(chase.trail.tip().tunnel.id)
+  if is_astray { return chase.tension < chase.limit() - 1500 }
+
   turns = turns_ahead(chase, route)
   next = turns.first() else return false
   if next.urges.has(:bolt) and next.distance < 6000 {

@@ -74,7 +74,7 @@ const three_ways = Plan {
 
 const sump = Plan {
   name: "The Sump",
-  hint: "The way out starts by going down, so don't tire the marmot too soon.",
+  hint: "The way out is straight on, then down, then up. Only a fresh marmot dives, so don't tire it too soon.",
   goals: Goals { seconds: 45, lace: 60 },
   ground: [(0, 140), (140, 150), (400, 140), (700, 160), (940, 140), (1160, 155), (1280, 145)],
   passages: [
@@ -97,7 +97,7 @@ const sump = Plan {
 const flint_gallery = Plan {
   name: "Flint Gallery",
   hint: "Every rock behind the marmot saws at a stretch of its own. Tire it early, and spread the wear.",
-  goals: Goals { seconds: 45, lace: 50 },
+  goals: Goals { seconds: 45, lace: 55 },
   ground: [(0, 170), (140, 160), (380, 175), (680, 140), (920, 130), (1200, 170), (1280, 175)],
   passages: [
     Passage {
@@ -121,7 +121,7 @@ const flint_gallery = Plan {
 const roundabout = Plan {
   name: "The Roundabout",
   hint: "A fresh marmot goes round and round, and you have just 24 stretches of lace.",
-  goals: Goals { seconds: 35, lace: 70 },
+  goals: Goals { seconds: 40, lace: 65 },
   ground: [(0, 160), (140, 165), (420, 145), (700, 150), (950, 135), (1170, 160), (1280, 170)],
   passages: [
     Passage { through: [(140, 165), (165, 260), (250, 320), (360, 305), (450, 280)], rocks: [62] },

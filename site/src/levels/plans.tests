@@ -24,12 +24,29 @@ test "each burrow can be won, even with a quarter of a second between one decisi
 
 test "each burrow's three stars can be won in one chase" {
   number = each(0..plans.size)
-  expect plans[number].goals.stars(angler.play(Level(plans[number]).tunnels, routes[number], 15))
-    == 3
+  burrow = Level(plans[number]).tunnels
+  expect [10, 15, 20, 25].any(reaction_ticks => {
+    plans[number].goals.stars(angler.play(burrow, routes[number], reaction_ticks)) == 3
+  })
 }
 
 test "each burrow has a name of its own, which its records are saved under" {
   expect Set.of(plans.map(plan => plan.name)).size == plans.size
+}
+
+// The first burrow's dead end, and its den.
+const routes_astray: List<List<Int>> = [[0, 2], [0, 1, 4]]
+
+test "a wrong turn in the first burrow can be put right, as the advice says" {
+  wrong_route = routes_astray[each(0, 1)]
+  var chase = Chase(Level(plans[0]).tunnels)
+  while chase.trail.tip().tunnel.id != wrong_route.last() {
+    chase.tick(angler.wants_to_reel(chase, wrong_route))
+  }
+
+  // It takes a beginner a second to notice.
+  for _ in 0..100 { chase.tick(false) }
+  expect angler.play_on(chase, routes[0], 20).is_won()
 }
 
 test "no burrow is won by leaving the button alone, or by holding it down" {

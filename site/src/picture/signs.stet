@@ -28,8 +28,12 @@ pub fn draw(pen: Pen, level: Level, chase: Chase, seconds: F64) {
     curve = level.curves[way.id]
     urges = Urge.all.filter(urge => way_for(urge, chase.burrow, came_by) == some(way))
     if urges.has(chase.urge()) { arrows(pen, curve, color_of(chase.urge()), seconds) }
+
+    // Signs hang from the roof of a level tunnel, where they won't hide a rock.
+    lift =
+      12.0 * F64(urges.size) * curve.heading(sign_distance - 10.0, sign_distance + 10.0).x.powi(2)
     for row, urge in urges {
-      offset = xy(0.0, 23.0 * (F64(row) - F64(urges.size - 1) / 2.0))
+      offset = xy(0.0, 23.0 * (F64(row) - F64(urges.size - 1) / 2.0) - lift)
       sign(pen, urge, curve.at(sign_distance) + offset, is_lit: urge == chase.urge())
     }
   }

@@ -31,8 +31,9 @@ test "it sits in a dead end until it's hauled out, and then chooses again" {
   play(edit chase, 3000, false)
   expect route(chase) == [0, 2] and chase.is_cornered() and chase.marmot.mood == :resting
 
+  // This hauls it far enough for the lace to go slack before it's at the fork again.
   for _ in 0..6000 {
-    if chase.trail.length < 39_000 { break }
+    if chase.trail.length < 30_000 { break }
     chase.tick(chase.tension < 9000)
   }
 
@@ -76,7 +77,7 @@ test "the marmot never jumps, and a slack lace never hauls it back" (turns: List
     for _ in 0..ticks {
       (length, tension) = (chase.trail.length, chase.tension)
       chase.tick(turn % 2 == 0)
-      expect (chase.trail.length - length).abs() <= 110
+      expect (chase.trail.length - length).abs() <= 130
       expect chase.trail.length >= head_start
       if tension == 0 and turn % 2 == 1 { expect chase.trail.length >= length }
     }

@@ -15,9 +15,11 @@ pub type Mood = resting | bracing | sprinting
 const sprint_ticks = [340, 260, 400, 300, 370]
 const rest_ticks = [130, 170, 110, 190]
 const brace_ticks = 60
+const cornered_ticks = 220
 
-// How much harder than the marmot the reel can pull.
+// The reel can pull this much harder than the marmot, and never less than `least_reel_pull`.
 const reel_advantage = 25 * point
+const least_reel_pull = 75 * point
 const slackening = 60
 const recovery = 7
 
@@ -30,15 +32,15 @@ pub data Marmot {
 
 // The tension that it takes to stop the marmot. Any more hauls it back.
 pub fn Marmot.pull(self) -> Int {
-  if @mood == :sprinting { 65 * point + @strength * 2 / 5 } else { 15 * point + @strength * 7 / 20 }
+  if @mood == :sprinting { 65 * point + @strength * 2 / 5 } else { 20 * point + @strength / 6 }
 }
 
-// The tension a tick later. Reeling brings it toward a little more than the marmot's pull.
+// The tension a tick later. Reeling brings it toward more than the marmot's pull.
 pub fn Marmot.tension_after(self, tension: Tension, is_reeling: Bool) -> Tension {
   claim if not is_reeling { result < tension or result == 0 }
 
   if not is_reeling { return max(tension - slackening, 0) }
-  limit = @pull() + reel_advantage
+  limit = max(@pull() + reel_advantage, least_reel_pull)
   if tension > limit { return max(tension - slackening, limit) }
   tension + (limit - tension) / 120
 }
@@ -50,7 +52,7 @@ pub fn Marmot.pace(self, tension: Tension) -> Int {
 
   if tension > @pull() {
     excess = min(tension - @pull(), reel_advantage)
-    return -(excess * (110 - @strength / 150) / reel_advantage)
+    return -(excess * (130 - @strength / 250) / reel_advantage)
   }
 
   if @mood != :sprinting { return 0 }
@@ -78,7 +80,7 @@ pub fn Marmot.live(edit self, tension: Tension) {
 // With nowhere to run, it sits tight until it's hauled away.
 pub fn Marmot.settle(edit self) {
   @mood = :resting
-  @ticks_left = rest_ticks[0]
+  @ticks_left = cornered_ticks
 }
 
 fn Marmot.change_mood(edit self) {
