@@ -12,9 +12,6 @@ pub fn Vector.unit(self) -> Vector {
   if @length() == 0.0 { self } else { self / @length() }
 }
 
-// A quarter turn clockwise, so that what pointed right points down.
-pub fn Vector.turned(self) -> Vector { xy(-@y, @x) }
-
 pub fn Vector.toward(self, other: Vector, share: F64) -> Vector { self + (other - self) * share }
 
 // Rises smoothly from 0 to 1 as `share` does, and stays level outside that range.

@@ -4,6 +4,8 @@ import ../geometry/vector { Vector, xy }
 import ../levels/level { Level, pixels }
 import ../rules/chase { Chase }
 import ../rules/fork { winded_below }
+import ../rules/marmot { Mood }
+import ../rules/trail { Trail }
 import ./pen { Pen, disc, label, line, oval, placed, shape, slab }
 
 const fur = "#c98d4b"
@@ -11,48 +13,69 @@ const dark_fur = "#8f5c2e"
 const pale_fur = "#f0d3a0"
 const ink = "#24150d"
 
-// The body follows the trail behind the boot, so it bends with the tunnel.
+// Where the parts of the body are. They follow the trail, so the body bends with the tunnel.
+data Spine {
+  boot: Vector,
+  head: Vector,
+  chest: Vector,
+  middle: Vector,
+  haunch: Vector,
+  rump: Vector,
+}
+
+fn Spine.new(level: Level, trail: Trail) -> Spine {
+  tip = pixels(trail.length)
+  Spine {
+    boot: level.place_on(trail, tip),
+    head: level.place_on(trail, tip - 17.0),
+    chest: level.place_on(trail, tip - 34.0),
+    middle: level.place_on(trail, tip - 47.0),
+    haunch: level.place_on(trail, tip - 60.0),
+    rump: level.place_on(trail, tip - 73.0),
+  }
+}
+
+fn Spine.heading(self) -> Vector { (@head - @haunch).unit() }
+
 pub fn draw_running(pen: Pen, level: Level, chase: Chase, seconds: F64) {
-  tip = pixels(chase.trail.length)
-  spine =
-    [0.0, 17.0, 34.0, 47.0, 60.0, 73.0].map(behind => level.place_on(chase.trail, tip - behind))
-  (boot_at, head_at, chest, middle, haunch, rump) =
-    (spine[0], spine[1], spine[2], spine[3], spine[4], spine[5])
-  heading = (head_at - haunch).unit()
-  mood = chase.marmot.mood
-  is_running = mood == :sprinting and chase.outcome is none
-  stride = if is_running { (seconds * 22.0).sin() } else { 0.0 }
+  spine = Spine(level, chase.trail)
+  mood = if chase.outcome is none { chase.marmot.mood } else { Mood.resting }
+  stride = if mood == :sprinting { (seconds * 22.0).sin() } else { 0.0 }
   wag = (seconds * (if mood == :resting { 3.0 } else { 24.0 })).sin()
   breath = if mood == :resting { (seconds * 7.0).sin() } else { 0.0 }
+  is_winded = chase.marmot.strength < winded_below
 
-  facing(pen, rump, heading, () => tail(pen, wag))
-  facing(pen, haunch, heading, () => leg(pen, "#6d4422", -stride))
-  facing(pen, chest, heading, () => leg(pen, "#6d4422", stride))
-  line(pen, dark_fur, 33.0 + breath, [haunch, middle, chest])
-  facing(pen, middle, heading, () => {
-    oval(pen, fur, xy(0.0, 3.0), 28.0, 14.0 + breath)
-    oval(pen, pale_fur, xy(3.0, 11.0), 17.0, 6.0 + breath)
+  facing(pen, spine.rump, spine.heading(), () => tail(pen, wag))
+  body(pen, spine, stride, breath)
+  facing(pen, spine.boot, spine.heading(), () => {
+    placed(pen, xy(3.0, 3.0), stride * 0.12 - 0.2, () => boot(pen))
   })
 
-  facing(pen, haunch, heading, () => leg(pen, dark_fur, stride))
-  facing(pen, chest, heading, () => leg(pen, dark_fur, -stride))
-
-  is_winded = chase.marmot.strength < winded_below
-  facing(
-    pen,
-    boot_at,
-    heading,
-    () => placed(pen, xy(3.0, 3.0), stride * 0.12 - 0.2, () => boot(pen)),
-  )
-  facing(pen, head_at, heading, () => {
+  facing(pen, spine.head, spine.heading(), () => {
     placed(pen, xy(-2.0, stride - 4.0), 0.0, () => head(pen, is_drowsy: is_winded))
     if is_winded { sweat(pen, seconds) }
   })
 
-  if mood == :bracing and chase.ticks > 0 and chase.outcome is none {
-    disc(pen, "#fff4dc", head_at + xy(0.0, -36.0), 11.0)
-    label(pen, "#c2301f", "!", head_at + xy(0.0, -36.0), 17.0)
-  }
+  if mood == :bracing and chase.ticks > 0 { warning(pen, spine.head + xy(0.0, -36.0)) }
+}
+
+fn body(pen: Pen, spine: Spine, stride: F64, breath: F64) {
+  heading = spine.heading()
+  facing(pen, spine.haunch, heading, () => leg(pen, "#6d4422", -stride))
+  facing(pen, spine.chest, heading, () => leg(pen, "#6d4422", stride))
+  line(pen, dark_fur, 33.0 + breath, [spine.haunch, spine.middle, spine.chest])
+  facing(pen, spine.middle, heading, () => {
+    oval(pen, fur, xy(0.0, 3.0), 28.0, 14.0 + breath)
+    oval(pen, pale_fur, xy(3.0, 11.0), 17.0, 6.0 + breath)
+  })
+
+  facing(pen, spine.haunch, heading, () => leg(pen, dark_fur, stride))
+  facing(pen, spine.chest, heading, () => leg(pen, dark_fur, -stride))
+}
+
+fn warning(pen: Pen, center: Vector) {
+  disc(pen, "#fff4dc", center, 11.0)
+  label(pen, "#c2301f", "!", center, 17.0)
 }
 
 // It pops up out of a hole, as far as `risen` of its height, and scolds the hiker.

@@ -3,7 +3,7 @@ import ./burrow { Tunnel, pixel, point }
 import ./fork { Urge, choose, urge_from }
 import ./lace { Lace, Stretch, covers, is_out, lace_length, stretch_count }
 import ./marmot { Marmot, Tension }
-import ./trail { Leg, Trail }
+import ./trail { Trail }
 
 // The boot went in toe first, and wedges this far from the entrance if it's hauled back.
 pub const head_start = 130 * pixel
@@ -62,10 +62,6 @@ pub fn Chase.weakest(self) -> Stretch { @lace.weakest(@trail.length) }
 // The most tension that the lace can take just now.
 pub fn Chase.limit(self) -> Int { @lace.holds(@weakest()) }
 
-pub fn Chase.is_cornered(self) -> Bool {
-  @trail.is_at_end() and @trail.tip().tunnel.ending == :dead_end
-}
-
 pub fn Chase.tick(edit self, is_reeling: Bool) {
   claim @burrow == old @burrow
   claim if old @outcome is not none { identical(self, old self) }
@@ -107,7 +103,7 @@ pub fn Chase.tick(edit self, is_reeling: Bool) {
   @lace.fray(@trail.rocks_behind(), wear_from(slide, @marmot, @tension))
 
   @marmot.live(@tension)
-  if @trail.is_at_end() and @trail.tip().tunnel.ending == :dead_end { @marmot.settle() }
+  if @trail.has_reached(:dead_end) { @marmot.settle() }
   @outcome = judge(@trail, @lace, @tension)
 }
 
@@ -140,8 +136,8 @@ fn wear_from(slide: Int, marmot: Marmot, tension: Tension) -> Int {
 fn judge(trail: Trail, lace: Lace, tension: Tension) -> Outcome? {
   weakest = lace.weakest(trail.length)
   if tension > lace.holds(weakest) { return :snapped(weakest) }
-  if trail.is_at_end() and trail.tip().tunnel.ending == :exit { return :boot_back }
-  if trail.is_at_end() and trail.tip().tunnel.ending == :den { return :reached_den }
+  if trail.has_reached(:exit) { return :boot_back }
+  if trail.has_reached(:den) { return :reached_den }
   if trail.length >= lace_length { return :out_of_lace }
   none
 }

@@ -29,7 +29,9 @@ test "it sits in a dead end until it's hauled out, and then chooses again" {
   var chase = Chase(trident())
   pump_to_fork(edit chase, 4000)
   play(edit chase, 3000, false)
-  expect route(chase) == [0, 2] and chase.is_cornered() and chase.marmot.mood == :resting
+  expect route(chase) == [0, 2]
+    and chase.trail.has_reached(:dead_end)
+    and chase.marmot.mood == :resting
 
   // This hauls it far enough for the lace to go slack before it's at the fork again.
   for _ in 0..6000 {

@@ -1,6 +1,6 @@
 // The route that the marmot has traveled, from the entrance to the boot. The lace has no shape of
 // its own, and lies along this route, so it can't be anywhere that the marmot hasn't been.
-import ./burrow { Tunnel }
+import ./burrow { Ending, Tunnel }
 
 // A tunnel on the route, and how far from the entrance the route enters it.
 pub data Leg { tunnel: Tunnel, start: Int }
@@ -24,6 +24,10 @@ pub fn Trail.new(take first: Tunnel) -> Trail {
 pub fn Trail.tip(self) -> read Leg { @legs[@legs.size - 1] }
 
 pub fn Trail.is_at_end(self) -> Bool { @length == @tip().end() }
+
+pub fn Trail.has_reached(self, ending: Ending) -> Bool {
+  @is_at_end() and @tip().tunnel.ending == ending
+}
 
 // Runs on, as far as the end of this tunnel at most.
 pub fn Trail.run(edit self, distance: Int) {
