@@ -53,3 +53,13 @@ test "choosing a burrow drops the chase that's going on, and any card that it ha
   wait(2100ms)
   expect text(tab, ".clock") == "2.1 s" and tension(tab) == 0
 }
+
+test "a marmot that's left to go round the Roundabout takes all 24 stretches" {
+  set_time_limit(120s)
+  tab = open_game()
+  tab.resize(400, 500)
+  tab.click("Burrow 6: The Roundabout")
+  tab.click("Start")
+  wait(38s)
+  expect text(tab, "h2") == "Out of lace" and tab.count(css("li.out")) == 24
+}

@@ -1,5 +1,5 @@
 import test_tabs { BrowserTab, css, wait }
-import ./playing { hold_space, open_game, strength, tension, text }
+import ./playing { color, hold_space, open_game, strength, tension, text }
 
 with test_tabs
 
@@ -49,4 +49,44 @@ test "a stretch keeps its wear after it has left the rock, and sets the lace's l
   expect text(tab, ".tension small") == "snaps above {holds}"
   expect share(tab, ".tension", ".beyond").is_near(F64(100 - holds), 1.1)
   expect tab.name_of(css("li", text: "7")) == "Stretch 7 holds 100"
+}
+
+test "the picture, the strip and the card all agree on which stretch was weak" {
+  set_time_limit(120s)
+  tab = open_game()
+  tab.click("Start")
+
+  // The second stretch gets to the rock after 2.9 seconds. This wears it more than hauling the
+  // marmot will later wear any other.
+  wait(2700ms)
+  hold_space(tab, 1300ms)
+  wait(10s)
+  expect tab.texts(css("li.weakest")) == ["2"]
+
+  // The marmot is in the dead end. These points are on the tags of stretches 2 and 4, and the worn
+  // one is far yellower.
+  expect color(tab, 586.0, 472.0).r == 255 and color(tab, 586.0, 472.0).b < 170
+  expect color(tab, 429.0, 394.0).b > 200
+
+  hold_space(tab, 6s)
+  holds = tab.name_of(css("li", text: "2")).strip_prefix("Stretch 2 holds ") else "?"
+  expect text(tab, ".notice p").starts_with("Stretch 2 could hold {holds}, and")
+}
+
+test "pumping the reel winds the marmot, and then it would climb" {
+  set_time_limit(120s)
+  tab = open_game()
+  tab.click(css("nav button", showing: "2"))
+  hold_space(tab, 1s)
+  for _ in 0..20 {
+    if strength(tab) < 30 { break }
+    expect text(tab, ".strength em") == (if strength(tab) < 40 { "winded" } else { "fresh" })
+    wait(400ms)
+    hold_space(tab, 500ms)
+  }
+
+  wait(1s)
+  expect text(tab, ".strength em") == "winded"
+  expect text(tab, ".coach")
+    == "It's winded and the lace is slack, so it will take the highest way."
 }
