@@ -8,6 +8,9 @@ test "the burrow is drawn as a cutaway under the sky" {
   expect color(tab, 640.0, 4.0).b > 200
   expect color(tab, 730.0, 372.0).r == 0x2b
   expect color(tab, 730.0, 450.0).r > 0x50
+
+  // The rock is 55% of the way along the first tunnel.
+  expect color(tab, 307.0, 393.0).r == 0xb4
 }
 
 test "the marmot waits for the first press, and then draws the lace down the tunnel that it takes" {
