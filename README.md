@@ -51,7 +51,7 @@ proofs are about calls that return, and don't rule out a panic.
   length of lace has which number, are only tested.
 - **Only an overloaded stretch snaps.** A stretch that snapped was off the reel, under more tension
   than it holds, and a chase never goes on with such a stretch. Letting go never raises the tension,
-  and a lace with no tension never snaps.
+  and a lace with no tension never snaps. Working out which stretches are off the reel is only tested.
 - The boot only comes back by an exit, and nothing changes once a chase is over.
 
 It's also proved that only a win earns stars, and that adding a result never makes a record worse.
