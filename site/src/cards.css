@@ -29,7 +29,12 @@ p { margin: 0; font-size: 0.95rem; line-height: 1.35 }
   .buttons { grid-area: auto; grid-auto-flow: column; margin-top: 8px }
 }
 
-@media (max-width: 720px), (max-height: 480px) {
+/* In a low window the picture is smaller, and the card has to fit between its holes. */
+@media (min-width: 721px) and (max-height: 760px) {
+  .notice { top: 6px; max-width: 660px; column-gap: 14px; padding: 8px 14px 10px }
+}
+
+@media (max-width: 720px), (max-height: 760px) {
   h2 { font-size: 1.1rem }
   p { font-size: 0.82rem }
 }
