@@ -18,7 +18,7 @@ const routes: List<List<Int>> = [
 test "each burrow can be won, even with a quarter of a second between one decision and the next" {
   number = each(0..plans.size)
   chase = angler.play(Level(plans[number]).tunnels, routes[number], each(10, 15, 20, 25))
-  expect chase.outcome == some(:boot_back)
+  expect chase.is_won()
   expect chase.trail.legs.map(leg => leg.tunnel.id) == routes[number]
 }
 
@@ -53,7 +53,7 @@ test "no burrow is won by leaving the button alone, or by holding it down" {
   var chase = Chase(Level(plans[each(0..plans.size)]).tunnels)
   is_reeling = each(false, true)
   for _ in 0..12_000 { chase.tick(is_reeling) }
-  expect chase.outcome != some(:boot_back)
+  expect not chase.is_won()
 }
 
 test "tunnels go on only from junctions, and the marmot can be steered into every one" {

@@ -42,7 +42,7 @@ test "it sits in a dead end until it's hauled out, and then chooses again" {
   expect route(chase) == [0] and chase.marmot.strength < 2000
 
   play(edit chase, 2000, false)
-  expect route(chase) == [0, 1] and chase.outcome == some(:boot_back)
+  expect route(chase) == [0, 1] and chase.is_won()
 }
 
 test "the boot can't be hauled out by the entrance" {
