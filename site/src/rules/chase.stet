@@ -37,6 +37,8 @@ pub type Chase {
       if is_out(stretch, @trail.length) { @tension <= @lace.holds(stretch) }
     }
   }
+  // It's never hauled out by the entrance.
+  claim @trail.length >= min(head_start, @burrow[0].length)
   // The boot only comes back by an exit.
   claim if @outcome == some(:boot_back) {
     @trail.is_at_end() and @trail.tip().tunnel.ending == :exit
@@ -76,6 +78,25 @@ pub fn Chase.tick(edit self, is_reeling: Bool) {
       and choose(@burrow, old @trail.tip().tunnel, @tension, old @marmot.strength)
         == some(@trail.tip().tunnel))
 
+  // The boot never jumps. It goes at most 1.3 pixels back in a tick, or 1.05 forward.
+  claim -130 <= @trail.length - old @trail.length <= 105
+
+  // It only goes forward in a sprint that's stronger than the tension. It only goes back under more
+  // tension than the marmot can stand against, which is never less than 20 points.
+  spec marmot = old @marmot
+  claim if @trail.length > old @trail.length or @trail.legs.size > before.size {
+    marmot.mood == :sprinting and @tension < marmot.pull()
+  }
+
+  claim if @trail.length < old @trail.length or @trail.legs.size < before.size {
+    @tension > marmot.pull() and @tension > 20 * point
+  }
+
+  // And it does go, at the marmot's pace.
+  claim if old @outcome is none {
+    has_moved(old @trail, @trail, @burrow, marmot.pace(@tension))
+  }
+
   // Wear never heals or moves along the lace, and a stretch only gains any while it's on a rock.
   claim every stretch in 1..=stretch_count { @lace.wear_on(stretch) >= old @lace.wear_on(stretch) }
   claim every stretch in 1..=stretch_count {
@@ -105,6 +126,18 @@ pub fn Chase.tick(edit self, is_reeling: Bool) {
   @marmot.live(@tension)
   if @trail.has_reached(:dead_end) { @marmot.settle() }
   @outcome = judge(@trail, @lace, @tension)
+}
+
+// The boot goes the whole pace, unless it meets an end of its tunnel or wedges by the entrance. The
+// route gains a tunnel just when the marmot runs at a way on, and loses one just when the marmot is
+// hauled from the very start of it.
+spec fn has_moved(before: Trail, after: Trail, burrow: [Tunnel], pace: Int) -> Bool {
+  has_way_on = any way in burrow { way.from == before.tip().tunnel.to }
+  enters = pace > 0 and before.length == before.tip().end() and has_way_on
+  backs_out = pace < 0 and before.length == before.tip().start and before.legs.size > 1
+  rearmost = max(after.tip().start, min(before.length, head_start))
+  after.length == max(rearmost, min(before.length + pace, before.tip().end()))
+    and after.legs.size == before.legs.size + (if enters { 1 } else if backs_out { -1 } else { 0 })
 }
 
 // A rock's distance from the boot is the lace that's out, less the rock's distance from the

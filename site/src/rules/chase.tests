@@ -85,3 +85,19 @@ test "the marmot never jumps, and a slack lace never hauls it back" (turns: List
     }
   }
 }
+
+test "it's hauled back through tunnel after tunnel, and never jumps on the way" {
+  var chase = Chase(List.filled_by(6, id => tunnel(id, id, id + 1, length: 150)))
+  while chase.trail.legs.size < 6 { chase.tick(false) }
+
+  var tips: List<Int> = [5]
+  for _ in 0..6000 {
+    length = chase.trail.length
+    chase.tick(chase.tension < 9500)
+    expect -130 <= chase.trail.length - length <= 105
+    if tips.last() != route(chase).last() { tips.push(chase.trail.tip().tunnel.id) }
+  }
+
+  expect tips == [5, 4, 3, 2, 1, 0]
+  expect chase.outcome is none and chase.trail.length == head_start
+}

@@ -50,6 +50,10 @@ pub fn Marmot.pace(self, tension: Tension) -> Int {
   claim if result > 0 { @mood == :sprinting }
   claim if result < 0 { tension > @pull() }
 
+  // A sprint always gains ground on a slack lace, and a point more than its pull always hauls it.
+  claim if @mood == :sprinting and tension < tight_from { result > 0 }
+  claim if tension >= @pull() + point { result < 0 }
+
   if tension > @pull() {
     excess = min(tension - @pull(), reel_advantage)
     return -(excess * (130 - @strength / 250) / reel_advantage)
