@@ -62,7 +62,19 @@ pub fn Chase.urge(self) -> Urge { urge_from(@tension, @marmot.strength) }
 pub fn Chase.weakest(self) -> Stretch { @lace.weakest(@trail.length) }
 
 // The most tension that the lace can take just now.
-pub fn Chase.limit(self) -> Int { @lace.holds(@weakest()) }
+pub fn Chase.limit(self) -> Int {
+  // The gauge draws its red line here, so a player who stays at or under it has to be safe.
+  claim (@outcome is some(:snapped(_))) == (@tension > result)
+  claim any stretch in 1..=stretch_count {
+    is_out(stretch, @trail.length) and result == @lace.holds(stretch)
+  }
+
+  claim every stretch in 1..=stretch_count {
+    if is_out(stretch, @trail.length) { result <= @lace.holds(stretch) }
+  }
+
+  @lace.holds(@weakest())
+}
 
 pub fn Chase.tick(edit self, is_reeling: Bool) {
   claim @burrow == old @burrow

@@ -38,12 +38,12 @@ pub fn choose(burrow: [Tunnel], came_by: Tunnel, tension: Int, strength: Int) ->
   claim (result is none) == (every way in burrow { way.from != came_by.to })
   claim if result is some(chosen) { burrow.has(chosen) and chosen.from == came_by.to }
 
-  // No other way suits it better.
+  // No other way suits it better. This shares no helper or threshold with the code.
   claim if result is some(chosen) {
-    every other in came_by.ways_on(burrow) {
-      if tension >= tight_from {
-        away_from_pull(came_by, chosen) >= away_from_pull(came_by, other)
-      } else if strength >= winded_below {
+    every other in burrow.filter(way => way.from == came_by.to) {
+      if tension >= 30 * point {
+        toward_pull(came_by, chosen) <= toward_pull(came_by, other)
+      } else if strength >= 40 * point {
         chosen.leaving.down >= other.leaving.down
       } else {
         chosen.leaving.down <= other.leaving.down
@@ -52,4 +52,11 @@ pub fn choose(burrow: [Tunnel], came_by: Tunnel, tension: Int, strength: Int) ->
   }
 
   way_for(urge_from(tension, strength), burrow, came_by)
+}
+
+// How much of a way's direction lies along the pull, which points back the way that the marmot
+// came.
+spec fn toward_pull(came_by: Tunnel, way: Tunnel) -> Int {
+  (pull_right, pull_down) = (-came_by.arriving.right, -came_by.arriving.down)
+  pull_right * way.leaving.right + pull_down * way.leaving.down
 }

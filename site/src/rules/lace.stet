@@ -16,20 +16,35 @@ pub type Lace { wear: List<Int> }
   claim @wear.size == stretch_count
   claim every worn in @wear { 0 <= worn <= holds_when_new }
 
-pub fn Lace.new() -> Lace { Lace { wear: List.filled(stretch_count, 0) } }
+pub fn Lace.new() -> Lace {
+  claim every stretch in 1..=stretch_count { result.holds(stretch) == 100 * point }
+
+  Lace { wear: List.filled(stretch_count, 0) }
+}
 
 pub fn Lace.wear_on(self, stretch: Stretch) -> Int { @wear[stretch - 1] }
 
 // The most tension that a stretch can take.
-pub fn Lace.holds(self, stretch: Stretch) -> Int { holds_when_new - @wear_on(stretch) }
+pub fn Lace.holds(self, stretch: Stretch) -> Int {
+  claim result + @wear_on(stretch) == 100 * point
+
+  holds_when_new - @wear_on(stretch)
+}
+
+// The number of the lace at this distance from the boot. Each hundred pixels has the next one.
+pub spec fn number_at(behind: Int) -> Int { behind.floor_div(100 * pixel) + 1 }
 
 // Whether any of a stretch has left the reel. What's still on the reel bears no load.
 pub fn is_out(stretch: Stretch, length_out: Int) -> Bool {
+  claim result == (stretch <= number_at(max(length_out - 1, 0)))
+
   stretch == 1 or (stretch - 1) * stretch_length < length_out
 }
 
 // Whether the lace at this distance from the boot belongs to the stretch.
 pub fn covers(stretch: Stretch, behind: Int) -> Bool {
+  claim result == (stretch == number_at(behind))
+
   (stretch - 1) * stretch_length <= behind < stretch * stretch_length
 }
 

@@ -11,10 +11,12 @@ pub type Trail { pub readonly legs: List<Leg>, pub readonly length: Int }
   claim @legs.size > 0 and @legs[0].start == 0
   // Each leg begins where the one before it ends, so the lace has no gaps and cuts no corners.
   claim every i in 1..@legs.size {
-    @legs[i].tunnel.from == @legs[i - 1].tunnel.to and @legs[i].start == @legs[i - 1].end()
+    previous = @legs[i - 1]
+    @legs[i].tunnel.from == previous.tunnel.to
+      and @legs[i].start == previous.start + previous.tunnel.length
   }
   // The boot is in the last leg.
-  claim @legs[@legs.size - 1].start <= @length <= @legs[@legs.size - 1].end()
+  claim 0 <= @length - @legs[@legs.size - 1].start <= @legs[@legs.size - 1].tunnel.length
 
 pub fn Trail.new(take first: Tunnel) -> Trail {
   Trail { legs: [Leg { tunnel: first, start: 0 }], length: 0 }
@@ -23,7 +25,11 @@ pub fn Trail.new(take first: Tunnel) -> Trail {
 // The leg that the marmot is in.
 pub fn Trail.tip(self) -> read Leg { @legs[@legs.size - 1] }
 
-pub fn Trail.is_at_end(self) -> Bool { @length == @tip().end() }
+pub fn Trail.is_at_end(self) -> Bool {
+  claim @legs.last() is some(leg) and result == (@length == leg.start + leg.tunnel.length)
+
+  @length == @tip().end()
+}
 
 pub fn Trail.has_reached(self, ending: Ending) -> Bool {
   @is_at_end() and @tip().tunnel.ending == ending
