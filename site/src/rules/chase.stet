@@ -43,10 +43,29 @@ pub type Chase {
   claim if @outcome == some(:boot_back) {
     @trail.is_at_end() and @trail.tip().tunnel.ending == :exit
   }
+  // It's only lost to a den in a den, and the reel is only empty once all of the lace is out.
+  claim if @outcome == some(:reached_den) {
+    @trail.is_at_end() and @trail.tip().tunnel.ending == :den
+  }
+  claim if @outcome == some(:out_of_lace) { @trail.length >= lace_length }
+  // No chase goes on with more lace out than there is, or from an exit or a den.
+  claim if @outcome is none { @trail.length < lace_length }
+  claim if @outcome is none and @ticks > 0 and @trail.is_at_end() {
+    @trail.tip().tunnel.ending is :junction | :dead_end
+  }
+  // A marmot that has come out always gives up the boot, unless the lace snapped as it did.
+  claim if @ticks > 0 and @trail.is_at_end() and @trail.tip().tunnel.ending == :exit {
+    @outcome is some(:boot_back | :snapped(_))
+  }
 
 // The burrow's first tunnel is its entrance.
 pub fn Chase.new(take burrow: List<Tunnel>) -> Chase {
   require burrow.size > 0
+  claim result.burrow == burrow and result.trail.legs.size == 1
+  claim result.trail.length == min(head_start, burrow[0].length)
+  claim result.outcome is none and result.ticks == 0 and result.tension == 0
+  claim result.marmot.strength == 100 * point
+  claim every stretch in 1..=stretch_count { result.lace.wear_on(stretch) == 0 }
 
   var trail = Trail(burrow[0])
   trail.run(head_start)
@@ -79,6 +98,7 @@ pub fn Chase.limit(self) -> Int {
 pub fn Chase.tick(edit self, is_reeling: Bool) {
   claim @burrow == old @burrow
   claim if old @outcome is not none { identical(self, old self) }
+  claim if old @outcome is none { @ticks == old @ticks + 1 }
 
   // The route changes only at the marmot's end. It loses the tunnel that the marmot was hauled out
   // of, or gains the one that it chose from the tension and its strength.

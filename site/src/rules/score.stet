@@ -2,7 +2,7 @@
 import json { Json }
 import ./burrow { point, ticks_per_second }
 import ./chase { Chase }
-import ./lace { lace_length }
+import ./lace { lace_length, stretch_count }
 
 pub type Stars = Int where 0 <= it <= 3
 
@@ -17,6 +17,13 @@ pub fn Goals.is_gentle(self, chase: Chase) -> Bool { lace_left(chase) >= @lace }
 
 pub fn Goals.stars(self, chase: Chase) -> Stars {
   claim (result > 0) == (chase.outcome == some(:boot_back))
+
+  // The star for sparing the lace is about every stretch, on the reel or off it.
+  spec is_quick = chase.ticks <= @seconds * 100
+  spec is_gentle = every stretch in 1..=stretch_count { chase.lace.holds(stretch) >= @lace * point }
+  claim if result > 0 {
+    result == 1 + (if is_quick { 1 } else { 0 }) + (if is_gentle { 1 } else { 0 })
+  }
 
   if not chase.is_won() { return 0 }
   1 + [@is_quick(chase), @is_gentle(chase)].count(is_met => is_met)
@@ -39,6 +46,17 @@ pub fn Records.add(edit self, burrow: Str, win: Best) {
       and after.stars >= before.stars
       and after.ticks <= before.ticks
   }
+
+  // Nor does one get better than was earned, or change because of a win in another burrow.
+  claim @burrows.get(burrow) == match (old @burrows).get(burrow) {
+    some(before) => Best {
+      stars: max(before.stars, win.stars),
+      ticks: min(before.ticks, win.ticks),
+    }
+    none => win
+  }
+
+  claim every name, after in @burrows { name == burrow or (old @burrows).get(name) == after }
 
   edit best = @burrows.get_or_insert(burrow, win)
   best.stars = max(best.stars, win.stars)
