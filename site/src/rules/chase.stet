@@ -37,7 +37,8 @@ pub type Chase {
       if is_out(stretch, @trail.length) { @tension <= @lace.holds(stretch) }
     }
   }
-  // It's never hauled out by the entrance.
+  claim @tension <= 130 * point
+  // The boot is never hauled out by the entrance.
   claim @trail.length >= min(head_start, @burrow[0].length)
   // The boot only comes back by an exit.
   claim if @outcome == some(:boot_back) {
@@ -142,9 +143,33 @@ pub fn Chase.tick(edit self, is_reeling: Bool) {
     }
   }
 
+  // Every rock that's on a stretch takes the same toll of it.
+  claim if old @outcome is none {
+    slide = (@trail.length - old @trail.length).abs()
+    every stretch in 1..=stretch_count {
+      added = wear_from(slide, marmot, @tension) * @trail.rocks_on(stretch)
+      @lace.wear_on(stretch) == min(old @lace.wear_on(stretch) + added, 100 * point)
+    }
+  }
+
   // Letting go never adds to the load, and a lace with no tension never snaps.
   claim if not is_reeling { @tension <= old @tension }
   claim if @outcome is some(:snapped(_)) { @tension > 0 }
+
+  // Letting go takes off 0.6 points in each tick. Reeling tightens a slack lace, but never by a
+  // jerk.
+  claim if old @outcome is none and not is_reeling { @tension == max(old @tension - 60, 0) }
+  claim if old @outcome is none and is_reeling and old @tension < 70 * point {
+    @tension > old @tension
+  }
+
+  claim @tension <= old @tension + 110
+
+  // The marmot tires or revives by the tension that it has just felt.
+  claim if old @outcome is none { @marmot.strength == strength_after(marmot, @tension) }
+
+  // It never sprints without bracing first.
+  claim if @marmot.mood == :sprinting { marmot.mood != :resting }
 
   if @outcome is not none { return }
   @ticks += 1
@@ -180,6 +205,12 @@ spec fn is_on_rock(stretch: Stretch, trail: Trail) -> Bool {
   }
 }
 
+spec fn strength_after(marmot: Marmot, tension: Tension) -> Int {
+  var later = marmot
+  later.live(tension)
+  later.strength
+}
+
 fn move_marmot(edit trail: Trail, burrow: [Tunnel], marmot: Marmot, tension: Tension) {
   pace = marmot.pace(tension)
   if pace < 0 {
@@ -196,6 +227,20 @@ fn move_marmot(edit trail: Trail, burrow: [Tunnel], marmot: Marmot, tension: Ten
 fn wear_from(slide: Int, marmot: Marmot, tension: Tension) -> Int {
   rubbing = slide + (if marmot.mood == :sprinting { thrashing } else { 0 })
   (rubbing * (tension + lace_weight)).ceil_div(toughness)
+}
+
+// A rock spares a lace that lies still, and pulling harder or sliding further never makes it
+// gentler.
+pub proof fn wear_rises_with_the_load(
+  slide: Size,
+  marmot: Marmot,
+  tension: Tension,
+  further: Size,
+  tighter: Tension,
+) {
+  require slide <= further <= 130, tension <= tighter <= 130 * point
+  claim (wear_from(slide, marmot, tension) == 0) == (slide == 0 and marmot.mood != :sprinting)
+  claim wear_from(further, marmot, tighter) >= wear_from(slide, marmot, tension)
 }
 
 fn judge(trail: Trail, lace: Lace, tension: Tension) -> Outcome? {

@@ -101,3 +101,9 @@ test "it's hauled back through tunnel after tunnel, and never jumps on the way" 
   expect tips == [5, 4, 3, 2, 1, 0]
   expect chase.outcome is none and chase.trail.length == head_start
 }
+
+test "a second on a rock at a full sprint costs a slack stretch 1 point, and 10 at a tension of 50" {
+  sprinter = Marmot { mood: :sprinting }
+  expect 100 * wear_from(100, sprinter, 0) == 1 * point
+  expect 100 * wear_from(100, sprinter, 50 * point) == 10 * point
+}

@@ -67,6 +67,10 @@ pub fn Marmot.pace(self, tension: Tension) -> Int {
 // A tick passes. Fighting the lace tires it, and only a rest on a slack lace revives it.
 pub fn Marmot.live(edit self, tension: Tension) {
   claim if @strength > old @strength { tension < tight_from and old @mood != :sprinting }
+  claim if old @mood == :sprinting { @strength < old @strength or @strength == 0 }
+  claim if old @mood != :sprinting and tension < tight_from {
+    @strength > old @strength or @strength == full_strength
+  }
 
   change = if @mood == :sprinting {
     -(1 + tension / 500)

@@ -1,6 +1,7 @@
 // The route that the marmot has traveled, from the entrance to the boot. The lace has no shape of
 // its own, and lies along this route, so it can't be anywhere that the marmot hasn't been.
 import ./burrow { Ending, Tunnel }
+import ./lace { Stretch, covers, number_at, stretch_count }
 
 // A tunnel on the route, and how far from the entrance the route enters it.
 pub data Leg { tunnel: Tunnel, start: Int }
@@ -78,7 +79,40 @@ pub fn Trail.rocks_behind(self) -> List<Int> {
     }
   }
 
-  @legs
-    .flat_map(leg => leg.tunnel.rocks.map(rock => @length - (leg.start + rock)))
-    .filter(behind => behind >= 0)
+  claim every stretch in 1..=stretch_count {
+    result.count(behind => covers(stretch, behind)) == @rocks_on(stretch)
+  }
+
+  rocks = @legs.flat_map(leg => leg.tunnel.rocks.map(rock => @length - (leg.start + rock)))
+  prove rocks == all_rocks(@legs, @length)
+  passed = rocks.filter(behind => behind >= 0)
+  prove every stretch in 1..=stretch_count {
+    passed.count(behind => covers(stretch, behind)) == @rocks_on(stretch)
+  } by {
+    counts_leg_by_leg(@legs, @length, stretch)
+    prove passed.count(behind => covers(stretch, behind))
+      == rocks.count(behind => number_at(behind) == stretch)
+  }
+
+  passed
+}
+
+// How many rocks are on a stretch. A rock counts once for each time that the route passes it.
+pub spec fn Trail.rocks_on(self, stretch: Stretch) -> Int {
+  @legs.sum(
+    leg => leg.tunnel.rocks.count(rock => number_at(@length - (leg.start + rock)) == stretch)
+  )
+}
+
+// How far behind the boot each of the route's rocks is, which is negative if it's still ahead.
+spec fn all_rocks(legs: [Leg], length: Int) -> [Int] {
+  legs.flat_map(leg => leg.tunnel.rocks.map(rock => length - (leg.start + rock)))
+}
+
+proof fn counts_leg_by_leg(legs: [Leg], length: Int, stretch: Stretch) {
+  claim all_rocks(legs, length).count(behind => number_at(behind) == stretch) == legs.sum(
+    leg => leg.tunnel.rocks.count(rock => number_at(length - (leg.start + rock)) == stretch)
+  )
+
+  if legs.size > 0 { counts_leg_by_leg(legs[1..], length, stretch) }
 }
