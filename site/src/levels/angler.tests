@@ -4,6 +4,17 @@ import ../rules/chase { Chase }
 import ../rules/fork { Urge, way_for, winded_below }
 import ../rules/marmot { full_strength }
 
+// A way out of each burrow.
+pub const routes: List<List<Int>> = [
+  [0, 1, 3],
+  [0, 1],
+  [0, 2, 4],
+  [0, 1, 4, 5],
+  [0, 2, 3, 4, 6],
+  [0, 1, 4, 5],
+  [0, 1, 4, 7, 8, 11],
+]
+
 // `route` has the ids of the tunnels that it wants the marmot to take. It only changes its mind
 // once in every `reaction_ticks`.
 pub fn play(take burrow: List<Tunnel>, route: [Int], reaction_ticks: Int) -> Chase {
@@ -17,6 +28,19 @@ pub fn play_on(take chase: Chase, route: [Int], reaction_ticks: Int) -> Chase {
   }
 
   chase
+}
+
+// The chase as it stands every half second, up to its end. With an empty route, nobody reels.
+pub fn moments(take burrow: List<Tunnel>, route: [Int]) -> List<Chase> {
+  var chase = Chase(burrow), seen = List<Chase>()
+  while chase.outcome is none and chase.ticks < 6000 {
+    if chase.ticks % 50 == 0 { seen.push(chase) }
+    is_reeling = not route.is_empty() and wants_to_reel(chase, route)
+    for _ in 0..10 { chase.tick(is_reeling) }
+  }
+
+  seen.push(chase)
+  seen
 }
 
 // A fork on the route: the urges that would take it the right way, and how far off it is.

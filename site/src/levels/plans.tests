@@ -1,19 +1,8 @@
 import ../geometry/vector { xy }
 import ../rules/chase { Chase }
 import ../rules/fork { Urge, away_from_pull, way_for }
-import ./angler
+import ./angler { routes }
 import ./level { Level }
-
-// A way out of each burrow.
-const routes: List<List<Int>> = [
-  [0, 1, 3],
-  [0, 1],
-  [0, 2, 4],
-  [0, 1, 4, 5],
-  [0, 2, 3, 4, 6],
-  [0, 1, 4, 5],
-  [0, 1, 4, 7, 8, 11],
-]
 
 test "each burrow can be won, even with a quarter of a second between one decision and the next" {
   number = each(0..plans.size)

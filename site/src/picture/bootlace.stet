@@ -1,28 +1,12 @@
 // The lace, drawn along the trail a stretch at a time.
 import browser
-import ../geometry/vector { Vector, ease, xy }
+import ../geometry/vector { Vector, xy }
 import ../levels/level { Level, pixels }
 import ../rules/chase { Chase }
-import ../rules/fork { tight_from }
-import ../rules/lace { Stretch, holds_when_new, lace_length, stretch_count, stretch_length }
+import ../rules/lace { Stretch, holds_when_new }
 import ../rules/outlook { is_straining }
 import ./pen { Pen, disc, label, line, scatter }
-
-// Some or all of the lace, in pixels. It's only in pieces, or pulled in without the marmot, once a
-// chase is over.
-pub data Piece {
-  // Its ends, as distances from the boot.
-  from: F64 = 0.0,
-  to: F64 = pixels(lace_length),
-  pulled_in: F64 = 0.0,
-  // This is 1 with no tension, and 0 once the lace is tight.
-  slackness: F64,
-  hands: Vector? = none,
-}
-
-pub fn whole(chase: Chase, hands: Vector) -> Piece {
-  Piece { slackness: 1.0 - ease(F64(chase.tension) / F64(tight_from)), hands }
-}
+import ./strands { Piece, lay_out }
 
 // A stretch goes from cream through yellow to red as it wears. This gives a hue and a lightness.
 pub fn wear_color(wear: Int) -> (Int, Int) {
@@ -36,38 +20,39 @@ fn color_of(chase: Chase, stretch: Stretch) -> Text {
 }
 
 pub fn draw(pen: Pen, level: Level, chase: Chase, piece: Piece) {
-  length = pixels(chase.trail.length) - piece.pulled_in
-  supports =
-    chase.trail.rocks_behind().map(rock => pixels(chase.trail.length - rock)) + [0.0, length]
-  var numbers = List<(Stretch, Vector)>()
-  for stretch in reverse 1..=stretch_count {
-    near = max(pixels((stretch - 1) * stretch_length), piece.from)
-    far = min(min(pixels(stretch * stretch_length), piece.to), length)
-    if near >= far { continue }
-    points = List.filled_by(21, i => {
-      behind = near + (far - near) * F64(i) / 20.0
-      level.place_on(chase.trail, length - behind)
-        + droop(supports, length, behind) * piece.slackness
-    })
+  // Each strand is drawn through all of its points, in the color of its own stretch's wear.
+  spec laid = lay_out(level, chase, piece)
+  claim every strand in laid {
+    any line(_, color, _, points) returned _ {
+      color == color_of(chase, strand.stretch) and identical(points, strand.points)
+    }
+  }
 
-    if far == length and piece.hands is some(hands) {
-      draw_to_hands(pen, color_of(chase, stretch), level.entrance(), hands, piece.slackness)
+  // Each tag has its own stretch's number, and nothing else is written on the lace.
+  claim every strand in laid {
+    if strand.tag is some(center) { label(words: "{strand.stretch}", center: center) called }
+  }
+
+  claim before label(_, _, words, center, _) {
+    any strand in laid {
+      words == "{strand.stretch}" and identical(strand.tag, some(center))
+    }
+  }
+
+  strands = lay_out(level, chase, piece)
+  for strand in strands {
+    if strand.is_at_entrance and piece.hands is some(hands) {
+      draw_to_hands(pen, color_of(chase, strand.stretch), level.entrance(), hands, piece.slackness)
     }
 
-    if piece.slackness == 0.0 { line(pen, glow(chase), 10.0, points) }
-    draw_stretch(pen, chase, stretch, points)
-    if far - near > 70.0 { numbers.push((stretch, points[10])) }
+    if piece.slackness == 0.0 { line(pen, glow(chase), 10.0, strand.points) }
+    draw_stretch(pen, chase, strand.stretch, strand.points)
   }
 
   // These go on last, since the lace may cross itself.
-  for (stretch, center) in numbers { draw_number(pen, chase, stretch, center) }
-}
-
-// A slack lace lies in waves on the floor, except where a rock or one of its ends holds it up.
-// `supports` has how far each of those is from the entrance.
-fn droop(supports: [F64], length: F64, behind: F64) -> Vector {
-  clearance = supports.map(support => (support - (length - behind)).abs()).min() else 0.0
-  xy(5.0 * (behind / 13.0).cos(), 11.0 + 5.0 * (behind / 19.0).sin()) * ease(clearance / 45.0)
+  for strand in strands {
+    if strand.tag is some(center) { draw_number(pen, chase, strand.stretch, center) }
+  }
 }
 
 fn glow(chase: Chase) -> Str {

@@ -5,9 +5,10 @@ import ../geometry/vector { Vector, ease, polar, xy }
 import ../levels/level { Level, pixels }
 import ../rules/chase { Chase, Outcome }
 import ../rules/lace { Stretch, stretch_length }
-import ./bootlace { Piece }
+import ./bootlace
 import ./hiker
 import ./pen { Pen, label, line, placed, scatter, shape, slab }
+import ./strands { Piece }
 import ./thief
 
 const reeling_home_seconds = 1.3

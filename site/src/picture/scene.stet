@@ -12,6 +12,7 @@ import ./inset
 import ./landscape
 import ./pen { Pen }
 import ./signs
+import ./strands
 import ./thief
 
 // All that stands still in a level. It's painted once, and then copied into every frame.
@@ -63,7 +64,7 @@ pub fn draw(pen: Pen, backdrop: Backdrop, level: Level, chase: Chase, seconds: F
 fn draw_chase(pen: Pen, level: Level, chase: Chase, seconds: F64) {
   pose = hiker.reeling(chase)
   signs.draw(pen, level, chase, seconds)
-  bootlace.draw(pen, level, chase, bootlace.whole(chase, hiker.stand(level) + pose.hands))
+  bootlace.draw(pen, level, chase, strands.whole(chase, hiker.stand(level) + pose.hands))
   bootlace.draw_rubbing(pen, level, chase, seconds)
   thief.draw_running(pen, level, chase, seconds)
   hiker.draw(pen, level, chase, pose)
