@@ -1,14 +1,12 @@
 // The signs at the next fork, which show where each of the marmot's urges would take it.
 import browser
 import ../geometry/curve { Curve }
-import ../geometry/vector { Vector, xy }
+import ../geometry/vector { xy }
 import ../levels/level { Level }
 import ../rules/chase { Chase }
-import ../rules/fork { Urge, way_for }
-import ../rules/outlook { last_without_choice }
+import ../rules/fork { Urge }
 import ./pen { Pen, disc, label, line, placed, set_font, slab }
-
-const sign_distance = 112.0
+import ./signposts { Sign, signs_ahead }
 
 table color_of(urge: Urge) -> Str {
   :bolt  => "#c9a4ff"
@@ -16,27 +14,27 @@ table color_of(urge: Urge) -> Str {
   :climb => "#8fe08a"
 }
 
-table cause_of(urge: Urge) -> Str {
-  :bolt  => "tight"
-  :dive  => "slack, fresh"
-  :climb => "slack, winded"
-}
-
 pub fn draw(pen: Pen, level: Level, chase: Chase, seconds: F64) {
-  came_by = last_without_choice(chase)
-  for way in came_by.ways_on(chase.burrow) {
-    curve = level.curves[way.id]
-    urges = Urge.all.filter(urge => way_for(urge, chase.burrow, came_by) == some(way))
-    if urges.has(chase.urge()) { arrows(pen, curve, color_of(chase.urge()), seconds) }
+  // Each sign's words are written in its own place, and no others are.
+  spec posted = signs_ahead(level, chase)
+  claim every sign in posted { label(words: sign.words, center: sign.center) called }
+  claim before label(_, _, words, center, _) {
+    any sign in posted { words == sign.words and identical(center, sign.center) }
+  }
 
-    // Signs hang from the roof of a level tunnel, where they won't hide a rock.
-    lift =
-      12.0 * F64(urges.size) * curve.heading(sign_distance - 10.0, sign_distance + 10.0).x.powi(2)
-    for row, urge in urges {
-      offset = xy(0.0, 23.0 * (F64(row) - F64(urges.size - 1) / 2.0) - lift)
-      sign(pen, urge, curve.at(sign_distance) + offset, is_lit: urge == chase.urge())
+  // The arrows only go down the lit sign's way.
+  claim before arrows(_, curve, _, _) {
+    any sign in posted { sign.is_lit and identical(curve, level.curves[sign.way.id]) }
+  }
+
+  signs = signs_ahead(level, chase)
+  for sign in signs {
+    if sign.is_lit {
+      arrows(pen, level.curves[sign.way.id], color_of(sign.urge), seconds)
     }
   }
+
+  for sign in signs { draw_sign(pen, sign) }
 }
 
 // Arrows stream from the fork down the way that the marmot would take now.
@@ -51,10 +49,11 @@ fn arrows(pen: Pen, curve: Curve, color: Str, seconds: F64) {
   }
 }
 
-fn sign(pen: Pen, urge: Urge, center: Vector, is_lit: Bool = false) {
+fn draw_sign(pen: Pen, sign: Sign) {
+  color = color_of(sign.urge)
   set_font(pen, 12.0)
-  width = pen.measure_text(cause_of(urge)).width + 18.0
-  slab(pen, color_of(urge), center, width, 21.0, 10.5)
-  if not is_lit { slab(pen, "#21150f", center, width - 3.0, 18.0, 9.0) }
-  label(pen, if is_lit { "#21150f" } else { color_of(urge) }, cause_of(urge), center, 12.0)
+  width = pen.measure_text(sign.words).width + 18.0
+  slab(pen, color, sign.center, width, 21.0, 10.5)
+  if not sign.is_lit { slab(pen, "#21150f", sign.center, width - 3.0, 18.0, 9.0) }
+  label(pen, if sign.is_lit { "#21150f" } else { color }, sign.words, sign.center, 12.0)
 }
