@@ -1,0 +1,121 @@
+// These read the canvas itself, and compare it with the same chase played by the rules alone.
+import test_tabs { BrowserTab, TestColor, wait }
+import ./geometry/vector { Vector, xy }
+import ./levels/plans { plans }
+import ./picture/ruler { gap, traveled }
+import ./picture/signposts { signs_ahead }
+import ./picture/strands { Strand, lay_out, whole }
+import ./playing { color, open_game, strength, tension, text }
+import ./rules/chase { Chase }
+
+with test_tabs
+
+fn open_burrow(number: Int) -> BrowserTab {
+  tab = open_game()
+  tab.click("Burrow {number + 1}: {plans[number].name}")
+  wait(200ms)
+  tab
+}
+
+// Plays on for a while, both in the page and in `chase`, and leaves the page paused.
+fn play(tab: BrowserTab, edit chase: Chase, time: Duration, is_reeling: Bool) {
+  if is_reeling { tab.key_down("space") } else { tab.press("space") }
+  wait(time)
+  tab.press("p")
+  if is_reeling { tab.key_up("space") }
+  wait(200ms)
+
+  tenths = text(tab, ".clock").replace(".", "").strip_suffix(" s")?.to_int() else panic("a time")
+  for _ in chase.ticks..tenths * 10 { chase.tick(is_reeling) }
+  expect (tension(tab), strength(tab)) == (chase.tension / 100, chase.marmot.strength / 100)
+}
+
+fn color_of(tab: BrowserTab, place: Vector) -> TestColor { color(tab, place.x, place.y) }
+
+// The lace and its knots are pale, and a tunnel is dark.
+fn is_pale(tab: BrowserTab, place: Vector) -> Bool { color_of(tab, place).r > 160 }
+
+// The stretches from the second on, since the marmot hides the first.
+fn in_view(level: Level, chase: Chase) -> List<Strand> {
+  lay_out(level, chase, whole(chase, Vector {})).filter(strand => strand.stretch > 1)
+}
+
+fn check_lace(tab: BrowserTab, level: Level, chase: Chase) {
+  strands = in_view(level, chase)
+  var short_cuts = 0
+  for strand in strands {
+    for i in [3, 6, 14, 17] { expect is_pale(tab, strand.points[i]) }
+
+    // Nothing is drawn straight from one end of a stretch to the other, where that would show.
+    middle = strand.points[0].toward(strand.points[20], 0.5)
+    if strands.all(other => gap(middle, other.points) > 11.0) {
+      expect not is_pale(tab, middle)
+      short_cuts += 1
+    }
+  }
+
+  expect short_cuts > 0
+}
+
+// How wide the dark figures on a tag are. That tells one digit from two, without reading them.
+fn ink_width(tab: BrowserTab, tag: Vector) -> Int {
+  columns = List.filled_by(13, i => i - 6).filter(across => {
+    [-2.0, 0.0, 2.0].any(down => not is_pale(tab, tag + xy(F64(across), down)))
+  })
+
+  (columns.last() else 0) - (columns.first() else 0)
+}
+
+test "the lace is painted round each bend, and its tenth tag is the first to have two digits" {
+  set_time_limit(120s)
+  (tab, level) = (open_burrow(5), Level(plans[5]))
+  var chase = Chase(level.tunnels)
+  play(tab, edit chase, 15s, false)
+  expect chase.trail.legs.map(leg => leg.tunnel.id) == [0, 1, 2]
+  check_lace(tab, level, chase)
+
+  for strand in in_view(level, chase) {
+    if strand.stretch <= 10 {
+      width = ink_width(tab, strand.tag else panic("a whole stretch has a tag"))
+      expect if strand.stretch < 10 { 2 <= width <= 7 } else { width >= 9 }
+    }
+  }
+
+  play(tab, edit chase, 800ms, true)
+  expect chase.tension >= 3000
+  check_lace(tab, level, chase)
+}
+
+const violet = TestColor { r: 0xc9, g: 0xa4, b: 0xff, a: 255 }
+const blue = TestColor { r: 0x6c, g: 0xc4, b: 0xff, a: 255 }
+const green = TestColor { r: 0x8f, g: 0xe0, b: 0x8a, a: 255 }
+
+// Finds the one sign that's filled with a color, and measures it just above its words.
+fn lit_width(tab: BrowserTab, level: Level, chase: Chase, words: Str, paint: TestColor) -> Int {
+  above = xy(0.0, -8.0)
+  lit = signs_ahead(level, chase).filter(sign => color_of(tab, sign.center + above) == paint)
+  expect lit.map(sign => sign.words) == [words]
+
+  var half = 0
+  while color_of(tab, lit[0].center + above + xy(F64(half), 0.0)) == paint { half += 1 }
+  2 * half
+}
+
+test "each sign lights up in its turn, and is as long as its own words" {
+  set_time_limit(120s)
+  (tab, level) = (open_burrow(1), Level(plans[1]))
+  var chase = Chase(level.tunnels)
+  fresh = lit_width(tab, level, chase, "slack, fresh", blue)
+
+  play(tab, edit chase, 1s, true)
+  tight = lit_width(tab, level, chase, "tight", violet)
+
+  while chase.marmot.strength >= 3000 and chase.outcome is none {
+    play(tab, edit chase, 400ms, false)
+    play(tab, edit chase, 500ms, true)
+  }
+
+  play(tab, edit chase, 1s, false)
+  winded = lit_width(tab, level, chase, "slack, winded", green)
+  expect tight + 20 < fresh and fresh + 6 < winded
+}
