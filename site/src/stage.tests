@@ -2,7 +2,7 @@
 import test_tabs { BrowserTab, TestColor, wait }
 import ./geometry/vector { Vector, xy }
 import ./levels/plans { plans }
-import ./picture/ruler { gap, traveled }
+import ./picture/ruler { gap, part_of, traveled }
 import ./picture/signposts { signs_ahead }
 import ./picture/strands { Strand, lay_out, whole }
 import ./playing { color, open_game, strength, tension, text }
@@ -118,4 +118,52 @@ test "each sign lights up in its turn, and is as long as its own words" {
   play(tab, edit chase, 1s, false)
   winded = lit_width(tab, level, chase, "slack, winded", green)
   expect tight + 20 < fresh and fresh + 6 < winded
+}
+
+// The map is 140 pixels wide, at the top right of a screen that's 360 wide.
+fn is_laced_on_map(tab: BrowserTab, place: Vector) -> Bool {
+  is_pale(tab, xy(212.0, 62.0) + (place - xy(0.0, 90.0)) * (140.0 / 1280.0))
+}
+
+test "the small map's lace follows the route, and keeps out of the other tunnels" {
+  set_time_limit(120s)
+  (tab, level) = (open_burrow(5), Level(plans[5]))
+  tab.resize(360, 640)
+  var chase = Chase(level.tunnels)
+  play(tab, edit chase, 15s, false)
+
+  for behind in 100..1100 by 100 {
+    expect is_laced_on_map(tab, traveled(level, chase, F64(behind), 2400.0)[0])
+  }
+
+  for id in 3..level.curves.size { expect not is_laced_on_map(tab, level.curves[id].at(100.0)) }
+}
+
+const den_red = TestColor { r: 0xb8, g: 0x36, b: 0x2b, a: 255 }
+const exit_green = TestColor { r: 0x1f, g: 0x7a, b: 0x45, a: 255 }
+
+test "every burrow's rocks, dens and exits are painted where the rules have them" {
+  set_time_limit(120s)
+  tab = open_game()
+  for number, plan in plans {
+    tab.click("Burrow {number + 1}: {plan.name}")
+    wait(200ms)
+    level = Level(plan)
+    for tunnel in level.tunnels {
+      points = level.curves[tunnel.id].points
+
+      // A rock's point is in the middle of its tunnel, and it's the only gray thing down there.
+      for rock in tunnel.rocks {
+        peak = part_of(points, F64(rock) / 100.0, 2400.0)[0]
+        expect [xy(0.0, 14.0), xy(10.0, 10.0), xy(-10.0, 10.0)].any(
+          off => color_of(tab, peak + off).b > 0x80
+        )
+      }
+
+      end = xy(F64(tunnel.to.x), F64(tunnel.to.y))
+      expect (color_of(tab, end + xy(0.0, -61.0)) == den_red) == (tunnel.ending == :den)
+      expect [58.0, -66.0].any(side => color_of(tab, end + xy(side, -51.0)) == exit_green)
+        == (tunnel.ending == :exit)
+    }
+  }
 }

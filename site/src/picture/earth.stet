@@ -45,6 +45,8 @@ fn root(pen: Pen, level: Level, index: Int) {
 }
 
 pub fn draw_burrow(pen: Pen, level: Level) {
+  claim before label(_, _, words, _, _) { words == "DEN" }
+
   dig(pen, level, "#b98a5a55", 8.0)
   dig(pen, level, packed_wall, 5.0)
   dig(pen, level, hollow, 0.0)
@@ -130,6 +132,8 @@ fn rock(pen: Pen, curve: Curve, along: F64) {
 
 // Cuts each hole through the turf, and puts a signpost by each exit.
 pub fn draw_openings(pen: Pen, level: Level) {
+  claim before label(_, _, words, _, _) { words == "EXIT" }
+
   mound(pen, level.entrance())
   for tunnel in level.tunnels {
     if tunnel.ending != :exit { continue }

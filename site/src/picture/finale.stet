@@ -15,6 +15,12 @@ const reeling_home_seconds = 1.3
 const confetti_colors = ["#ffd84d", "#ff6a55", "#6cc4ff", "#8fe08a", "#c9a4ff"]
 
 pub fn draw(pen: Pen, level: Level, chase: Chase, outcome: Outcome, elapsed: F64) {
+  // The burst names the stretch that snapped, and there's none unless one did.
+  claim if outcome is :snapped(stretch) { label(words: "Stretch {stretch}") called }
+  claim before burst(_, _, _, words) {
+    outcome is :snapped(stretch) and words == "Stretch {stretch}"
+  }
+
   match outcome {
     :boot_back => boot_back(pen, level, chase, elapsed)
     :snapped(stretch) => snapped(pen, level, chase, stretch, elapsed)

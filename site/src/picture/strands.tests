@@ -105,3 +105,21 @@ test "the stretch that wears is the one that's drawn on the rock" {
 
   expect worn == Set.of([1, 2, 3, 4, 5])
 }
+
+test "a piece of lace that has snapped or is being reeled home keeps to the tunnels too" {
+  number = each(0..plans.size)
+  level = Level(plans[number])
+  chase = moments(level.tunnels, routes[number]).last() else panic("a chase has an end")
+  (from, to, pulled_in) = each((0.0, 297.0, 0.0), (297.0, 2400.0, 55.0), (0.0, 2400.0, 430.0))
+  slackness = each(0.1, 1.0)
+  strands = lay_out(level, chase, Piece { from, to, pulled_in, slackness }).reversed()
+  for strand in strands {
+    near = max(100.0 * F64(strand.stretch - 1), from)
+    own = traveled(level, chase, pulled_in + near, pulled_in + min(100.0 * F64(strand.stretch), to))
+    expect max(furthest(strand.points, own), furthest(own, strand.points)) <= slack_leeway
+  }
+
+  last = min(to, pixels(chase.trail.length) - pulled_in) / 100.0
+  expect strands[0].stretch == (if from == 0.0 { 1 } else { 3 })
+  expect F64(strands[strands.size - 1].stretch) == last.ceil()
+}
