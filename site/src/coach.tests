@@ -1,8 +1,6 @@
 import test_tabs { BrowserTab, TestColor, wait }
 import ./playing { color, open_game, text }
 
-with test_tabs
-
 const blue = TestColor { r: 0x6c, g: 0xc4, b: 0xff, a: 255 }
 const violet = TestColor { r: 0xc9, g: 0xa4, b: 0xff, a: 255 }
 
@@ -11,7 +9,7 @@ fn lit_signs(tab: BrowserTab) -> (Bool, Bool) {
   (color(tab, 650.0, 320.0) == violet, color(tab, 596.0, 462.0) == blue)
 }
 
-test "the advice and the signs both say which way the marmot would go" {
+test "the advice and the signs both say which way the marmot would go" with test_tabs {
   tab = open_game()
   tab.press("space")
   wait(1s)
@@ -25,4 +23,13 @@ test "the advice and the signs both say which way the marmot would go" {
 
   wait(900ms)
   expect text(tab, ".coach") == "Let go! Stretch 1 is about to snap."
+}
+
+test "the advice says whether the marmot is making for a dead end, a den or the exit" {
+  expect words(:dead_end).starts_with("A dead end. Haul it back")
+  expect words(:den).starts_with("It's making for its den! Haul it back")
+  expect words(:exit) == "That's the way out. Let it run!"
+  expect words(:let_go(17)) == "Let go! Stretch 17 is about to snap."
+  expect words(:wedged).ends_with("Let the marmot run.")
+  expect words(:reel_nearly_empty) == "The reel is nearly empty!"
 }

@@ -1,5 +1,5 @@
 import test_tabs { css, wait }
-import ./playing { is_reeling, open_game, tension, text }
+import ./playing { is_reeling, open_game, tension, tenths_shown, text }
 
 with test_tabs
 
@@ -107,4 +107,16 @@ test "the sound stays off after a reload" {
   expect tab.is_visible("Turn the sound on")
   tab.press("m")
   expect tab.is_visible("Turn the sound off")
+}
+
+test "a chase keeps time at any frame rate, and slows down only under ten frames a second" {
+  tab = open_game()
+  tab.resize(400, 500)
+  (rate, tenths) = each((60, 20), (25, 20), (10, 20), (5, 10))
+  tab.set_frame_rate(rate)
+  tab.click("Start")
+  wait(400ms)
+  started = tenths_shown(tab)
+  wait(2s)
+  expect (tenths_shown(tab) - started - tenths).abs() <= 1
 }

@@ -21,6 +21,12 @@ fn figure(tab: BrowserTab, selector: Str) -> Int {
 pub fn tension(tab: BrowserTab) -> Int { figure(tab, ".tension b") }
 pub fn strength(tab: BrowserTab) -> Int { figure(tab, ".strength b") }
 
+// The clock's time, in tenths of a second.
+pub fn tenths_shown(tab: BrowserTab) -> Int {
+  text(tab, ".clock").replace(".", "").strip_suffix(" s")?.to_int()
+    else panic("a clock shows a time")
+}
+
 pub fn is_reeling(tab: BrowserTab) -> Bool {
   tab.attribute("Hold to reel", "aria-pressed") == "true"
 }

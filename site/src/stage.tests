@@ -5,7 +5,7 @@ import ./levels/plans { plans }
 import ./picture/ruler { gap, part_of, traveled }
 import ./picture/signposts { signs_ahead }
 import ./picture/strands { Strand, lay_out, whole }
-import ./playing { color, open_game, strength, tension, text }
+import ./playing { color, open_game, strength, tension, tenths_shown }
 import ./rules/chase { Chase }
 
 with test_tabs
@@ -25,8 +25,7 @@ fn play(tab: BrowserTab, edit chase: Chase, time: Duration, is_reeling: Bool) {
   if is_reeling { tab.key_up("space") }
   wait(200ms)
 
-  tenths = text(tab, ".clock").replace(".", "").strip_suffix(" s")?.to_int() else panic("a time")
-  for _ in chase.ticks..tenths * 10 { chase.tick(is_reeling) }
+  for _ in chase.ticks..tenths_shown(tab) * 10 { chase.tick(is_reeling) }
   expect (tension(tab), strength(tab)) == (chase.tension / 100, chase.marmot.strength / 100)
 }
 

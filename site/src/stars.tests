@@ -35,3 +35,20 @@ test "records that can't be read don't stop the game" {
   wait(100ms)
   expect text(tab, "h2") == "1. The Front Porch" and tab.texts(css("nav small"))[0] == "☆☆☆"
 }
+
+test "a win keeps the records that another tab saved before this one heard of them" {
+  set_time_limit(120s)
+  tab = open_game()
+  tab.resize(400, 500)
+  tab.store(
+    :local,
+    "records",
+    `{"burrows":{"The Front Porch":{"stars":3,"ticks":1950},"The Sump":{"stars":1,"ticks":7000}}}`,
+    is_heard: false,
+  )
+  win_first_burrow(tab)
+  expect text(tab, ".best") == "Best 17.9 s"
+  tab.reload()
+  expect tab.attribute("Burrow 1: The Front Porch", "aria-description") == "3 of 3 stars"
+  expect tab.attribute("Burrow 4: The Sump", "aria-description") == "1 of 3 stars"
+}

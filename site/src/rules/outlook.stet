@@ -1,8 +1,8 @@
 // What lies ahead of the marmot, which is what the signs and the advice are about.
 import ./burrow { Tunnel, point }
 import ./chase { Chase, head_start }
-import ./fork { Urge }
-import ./lace { Stretch, lace_length, stretch_length }
+import ./fork { Urge, choose, way_for }
+import ./lace { Stretch, is_out, lace_length, stretch_length }
 
 const close_call = 15 * point
 
@@ -27,6 +27,25 @@ pub fn is_straining(chase: Chase) -> Bool {
 
 // The one thing that the player most needs to know.
 pub fn advice(chase: Chase) -> Advice {
+  // Nothing crowds out the warning that a stretch is within 15 points of snapping, and it's never a
+  // false alarm.
+  claim (result is :let_go(_)) == (chase.tension > 0 and chase.tension > chase.limit() - 15 * point)
+  claim if result is :let_go(stretch) {
+    is_out(stretch, chase.trail.length) and chase.lace.holds(stretch) == chase.limit()
+  }
+
+  // What it foretells at a fork is what the marmot would do there now.
+  spec ahead = last_without_choice(chase)
+  claim if result is :fork(urge) {
+    way_for(urge, chase.burrow, ahead)
+      == choose(chase.burrow, ahead, chase.tension, chase.marmot.strength)
+  }
+
+  // It never tells the player to let the marmot run anywhere but to an exit, or to haul it from
+  // one.
+  claim if result is :exit { ahead.ending == :exit }
+  claim if result is :den | :dead_end { ahead.ending is :den | :dead_end }
+
   if is_straining(chase) { return :let_go(chase.weakest()) }
   if chase.trail.length == head_start and chase.marmot.pace(chase.tension) < 0 { return :wedged }
   if chase.trail.length > lace_length - 2 * stretch_length { return :reel_nearly_empty }
