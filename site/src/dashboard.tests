@@ -18,6 +18,13 @@ test "a chase starts with a fresh marmot and a new, slack lace" {
   expect tab.texts(css("li.out")) == ["1", "2"] and tab.count(css(".lace li")) == 24
 }
 
+test "each gauge is marked where the marmot's choice changes" {
+  tab = open_game()
+  (gauge, percent) = each((".tension", 30.0), (".strength", 40.0))
+  (bar, mark) = (tab.bounding_box(css("{gauge} .bar")), tab.bounding_box(css("{gauge} .mark")))
+  expect (100.0 * (mark.x - bar.x) / bar.width).is_near(percent, 0.5)
+}
+
 test "holding on tightens the lace and tires the marmot, and letting go slackens it" {
   tab = open_game()
   tab.key_down("space")
@@ -49,6 +56,11 @@ test "a stretch keeps its wear after it has left the rock, and sets the lace's l
   expect text(tab, ".tension small") == "snaps above {holds}"
   expect share(tab, ".tension", ".beyond").is_near(F64(100 - holds), 1.1)
   expect tab.name_of(css("li", text: "7")) == "Stretch 7 holds 100"
+
+  // A cell is filled as high as what its stretch holds.
+  (worn, new) =
+    (tab.bounding_box(css("li:nth-child(1) i")), tab.bounding_box(css("li:nth-child(7) i")))
+  expect (100.0 * worn.height / new.height).is_near(F64(holds), 1.1)
 }
 
 test "the picture, the strip and the card all agree on which stretch was weak" {

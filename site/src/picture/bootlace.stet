@@ -4,9 +4,12 @@ import ../geometry/vector { Vector, xy }
 import ../levels/level { Level, pixels }
 import ../rules/chase { Chase }
 import ../rules/lace { Stretch, holds_when_new }
-import ../rules/outlook { is_straining }
+import ../rules/outlook { advice, is_straining }
 import ./pen { Pen, disc, label, line, scatter }
-import ./strands { Piece, lay_out }
+import ./strands { Piece, lay_out, to_hands }
+
+const fiber_width = 1.0
+const ring_radius = 14.0
 
 // A stretch goes from cream through yellow to red as it wears. This gives a hue and a lightness.
 pub fn wear_color(wear: Int) -> (Int, Int) {
@@ -28,6 +31,13 @@ pub fn draw(pen: Pen, level: Level, chase: Chase, piece: Piece) {
     }
   }
 
+  // Apart from loose fibers, no line goes anywhere but along a strand or up to the hiker's hands.
+  claim before line(_, _, width, points) {
+    width == fiber_width
+      or (any strand in laid { identical(points, strand.points) })
+      or (piece.hands is some(hands) and identical(points, to_hands(level, hands, piece.slackness)))
+  }
+
   // Each tag has its own stretch's number, and nothing else is written on the lace.
   claim every strand in laid {
     if strand.tag is some(center) { label(words: "{strand.stretch}", center: center) called }
@@ -42,7 +52,7 @@ pub fn draw(pen: Pen, level: Level, chase: Chase, piece: Piece) {
   strands = lay_out(level, chase, piece)
   for strand in strands {
     if strand.is_at_entrance and piece.hands is some(hands) {
-      draw_to_hands(pen, color_of(chase, strand.stretch), level.entrance(), hands, piece.slackness)
+      draw_to_hands(pen, color_of(chase, strand.stretch), to_hands(level, hands, piece.slackness))
     }
 
     if piece.slackness == 0.0 { line(pen, glow(chase), 10.0, strand.points) }
@@ -59,12 +69,7 @@ fn glow(chase: Chase) -> Str {
   if is_straining(chase) { "#ff4a35c0" } else { "#b98cff70" }
 }
 
-fn draw_to_hands(pen: Pen, color: Str, entrance: Vector, hands: Vector, slackness: F64) {
-  points = List.filled_by(9, i => {
-    share = F64(i) / 8.0
-    entrance.toward(hands, share) + xy(0.0, 50.0 * share * (1.0 - share) * slackness)
-  })
-
+fn draw_to_hands(pen: Pen, color: Str, points: [Vector]) {
   line(pen, "#24150d88", 5.0, points)
   line(pen, color, 3.0, points)
 }
@@ -77,7 +82,7 @@ fn draw_stretch(pen: Pen, chase: Chase, stretch: Stretch, points: [Vector]) {
   for i, point in points {
     if scatter(i, stretch) < worn * 1.6 - 0.08 {
       fiber = xy(scatter(i, stretch + 30) - 0.5, scatter(i, stretch + 60) - 0.5).unit() * 7.0
-      line(pen, color, 1.0, [point, point + fiber])
+      line(pen, color, fiber_width, [point, point + fiber])
     }
   }
 
@@ -86,7 +91,12 @@ fn draw_stretch(pen: Pen, chase: Chase, stretch: Stretch, points: [Vector]) {
 
 // The stretch that's about to go has a red ring round its number.
 fn draw_number(pen: Pen, chase: Chase, stretch: Stretch, center: Vector) {
-  if is_straining(chase) and stretch == chase.weakest() { disc(pen, "#ff4a35", center, 14.0) }
+  claim (disc(center: center, radius: ring_radius) called) == (advice(chase) == :let_go(stretch))
+
+  if is_straining(chase) and stretch == chase.weakest() {
+    disc(pen, "#ff4a35", center, ring_radius)
+  }
+
   disc(pen, color_of(chase, stretch), center, 8.5)
   label(pen, "#24150d", "{stretch}", center, 10.5)
 }

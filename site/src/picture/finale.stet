@@ -78,6 +78,12 @@ fn break_in(chase: Chase, stretch: Stretch) -> F64 {
 }
 
 fn snapped(pen: Pen, level: Level, chase: Chase, stretch: Stretch, elapsed: F64) {
+  // Both pieces of the lace end at the break.
+  spec cut = break_in(chase, stretch)
+  claim before bootlace.draw(_, _, _, piece) {
+    identical(piece.to, cut) or identical(piece.from, cut)
+  }
+
   pose = hiker.falling(chase, elapsed)
   parting = break_in(chase, stretch)
   slackness = ease(elapsed / 0.4)

@@ -22,7 +22,8 @@ pub fn draw(pen: Pen, level: Level, chase: Chase, seconds: F64) {
     any sign in posted { words == sign.words and identical(center, sign.center) }
   }
 
-  // The arrows only go down the lit sign's way.
+  // The arrows go down the lit sign's way, and no other.
+  claim if any sign in posted { sign.is_lit } { arrows called }
   claim before arrows(_, curve, _, _) {
     any sign in posted { sign.is_lit and identical(curve, level.curves[sign.way.id]) }
   }

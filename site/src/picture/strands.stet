@@ -54,3 +54,11 @@ fn droop(supports: [F64], length: F64, behind: F64) -> Vector {
   clearance = supports.map(support => (support - (length - behind)).abs()).min() else 0.0
   xy(5.0 * (behind / 13.0).cos(), 11.0 + 5.0 * (behind / 19.0).sin()) * ease(clearance / 45.0)
 }
+
+// The lace that's above the ground, from the entrance to the hiker's hands.
+pub fn to_hands(level: Level, hands: Vector, slackness: F64) -> List<Vector> {
+  List.filled_by(9, i => {
+    share = F64(i) / 8.0
+    level.entrance().toward(hands, share) + xy(0.0, 50.0 * share * (1.0 - share) * slackness)
+  })
+}
