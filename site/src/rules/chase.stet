@@ -37,6 +37,7 @@ pub type Chase {
       if is_out(stretch, @trail.length) { @tension <= @lace.holds(stretch) }
     }
   }
+  // The reel can't pull harder than this, even against a fresh marmot.
   claim @tension <= 130 * point
   // The boot is never hauled out by the entrance.
   claim @trail.length >= min(head_start, @burrow[0].length)
@@ -156,8 +157,7 @@ pub fn Chase.tick(edit self, is_reeling: Bool) {
   claim if not is_reeling { @tension <= old @tension }
   claim if @outcome is some(:snapped(_)) { @tension > 0 }
 
-  // Letting go takes off 0.6 points in each tick. Reeling tightens a slack lace, but never by a
-  // jerk.
+  // Letting go takes off 0.6 points in each tick. Reeling tightens the lace, but never jerks it.
   claim if old @outcome is none and not is_reeling { @tension == max(old @tension - 60, 0) }
   claim if old @outcome is none and is_reeling and old @tension < 70 * point {
     @tension > old @tension
@@ -229,8 +229,7 @@ fn wear_from(slide: Int, marmot: Marmot, tension: Tension) -> Int {
   (rubbing * (tension + lace_weight)).ceil_div(toughness)
 }
 
-// A rock spares a lace that lies still, and pulling harder or sliding further never makes it
-// gentler.
+// A rock spares a lace that lies still, and is never gentler for a harder pull or a longer slide.
 pub proof fn wear_rises_with_the_load(
   slide: Size,
   marmot: Marmot,

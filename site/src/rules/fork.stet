@@ -54,8 +54,7 @@ pub fn choose(burrow: [Tunnel], came_by: Tunnel, tension: Int, strength: Int) ->
   way_for(urge_from(tension, strength), burrow, came_by)
 }
 
-// How much of a way's direction lies along the pull, which points back the way that the marmot
-// came.
+// How much of a way's direction lies along the pull, which points back along `came_by`.
 spec fn toward_pull(came_by: Tunnel, way: Tunnel) -> Int {
   (pull_right, pull_down) = (-came_by.arriving.right, -came_by.arriving.down)
   pull_right * way.leaving.right + pull_down * way.leaving.down

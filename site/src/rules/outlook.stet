@@ -41,8 +41,7 @@ pub fn advice(chase: Chase) -> Advice {
       == choose(chase.burrow, ahead, chase.tension, chase.marmot.strength)
   }
 
-  // It never tells the player to let the marmot run anywhere but to an exit, or to haul it from
-  // one.
+  // It only calls an exit the way out, and never tells the player to haul the marmot from one.
   claim if result is :exit { ahead.ending == :exit }
   claim if result is :den | :dead_end { ahead.ending is :den | :dead_end }
 
