@@ -38,32 +38,67 @@ presses give the same result.
 
 ## The rules that it keeps
 
-These are **proved** for every tick of a chase, in any burrow and whatever the player does. The
-proofs are about calls that return, and don't rule out a panic.
+### Proved of a chase
+
+These hold for every tick, in any burrow and whatever the player does. The proofs are about calls
+that return, and don't rule out a panic.
 
 - **The lace follows the tunnels that were traveled.** Its route is an unbroken chain of the
-  burrow's tunnels, from the entrance to the boot. It only gains the tunnel that the marmot chose on
-  reaching the end of the last one, and only loses tunnels from the marmot's end.
+  burrow's tunnels, from the entrance to the boot. It gains a tunnel just when the marmot runs at a
+  way on from the end of the last one, and loses one just when it's hauled out of that one's start.
+- **The boot never jumps.** In a tick it goes at most 1.05 pixels forward or 1.3 back. It only goes
+  forward in a sprint, and only back under more tension than the marmot's pull, which is at least
+  20. It does go at the marmot's pace, unless it meets a tunnel's end or wedges by the entrance. The
+  exact figures for that pace and pull aren't proved.
 - **Each fork is chosen from the tension and the marmot's strength,** as in the table above. Working
-  out which way is straightest or steepest from a burrow's drawing is only tested.
-- **Wear stays with its own stretch.** It never heals. A stretch only gains wear while it's on a
-  rock, and always does if it slides over one, until it's worn through. How much it gains, and which
-  length of lace has which number, are only tested.
+  out a tunnel's direction from a burrow's drawing is only tested.
+- **Wear stays with its own stretch,** and each hundred pixels from the boot has the next number.
+  Wear never heals. A stretch only gains any while it's on a rock, and always does if it slides over
+  one, until it's worn through. Each rock on it takes the same toll, which a harder pull never
+  lessens. The size of that toll is only tested.
 - **Only an overloaded stretch snaps.** A stretch that snapped was off the reel, under more tension
-  than it holds, and a chase never goes on with such a stretch. Letting go never raises the tension,
-  and a lace with no tension never snaps. Working out which stretches are off the reel is only tested.
-- The boot only comes back by an exit, and nothing changes once a chase is over.
+  than it holds, and a chase never goes on with such a stretch. Reeling tightens a slack lace,
+  letting go slackens it, and a lace with no tension never snaps.
+- **A sprint tires the marmot,** and it regains strength only between sprints on a slack lace, where
+  it always does until it's full. It never goes from a rest to a sprint without bracing. The rates,
+  and how long each mood lasts, are only tested.
+- **A chase ends when it should.** The boot only comes back by an exit, and always does there unless
+  the lace snaps. It's only lost to a den in a den, or to an empty reel with all of the lace out, and
+  no chase goes on from either. Nothing changes once it's over.
+- **Stars are earned.** Only a win gets any, with one more for each goal that it meets. Adding a win
+  to the records keeps the better stars and the better time, and leaves other burrows alone.
 
-It's also proved that only a win earns stars, and that adding a result never makes a record worse.
+### Proved of what the player is told
 
-These are **only tested**.
+- **No sign lies.** Whenever a sign's words are true at its fork, the marmot takes the way that the
+  sign is for. A sign is lit just while its words are true, and the arrows only go down its way.
+  Finding the next fork, and hanging each sign in its way, are only tested.
+- **The lace is painted as it's laid out.** Each stretch is drawn through all of its points, in the
+  color for its own wear, and each tag has its own stretch's number. Laying those points and tags
+  along the tunnels is only tested. A snap is labeled with the stretch that snapped.
+- **The advice is true.** What it foretells at a fork is what the marmot would do there. It warns,
+  and names the weakest stretch, just when there's tension within 15 points of the limit. That only
+  counts lace that's off the reel, so a weak stretch that comes back out can snap with no warning.
 
-- The marmot's speed, moods and tiring, the hauling, the advice, and losing to a den or an empty reel.
+The proofs about painting stop at the calls to picture/pen.stet. They don't cover which chase the
+page passes in, what the pen does, or what's painted over it. Those about the advice stop short of
+its wording. They all assume that Stet's pages behave as its experimental model says.
+
+### Only tested
+
+- Where the lace lies. In all seven burrows, each stretch is measured against its own part of the
+  route: within 2.5 pixels of the middle when it's tight, and between the walls when it's slack.
+- The signs at every fork of every burrow, against a table that was written by hand.
+- The canvas, by reading its pixels: the lace and the signs in one burrow each, the small map, and
+  every burrow's rocks, dens and exits. No test reads a word there. They tell the signs apart by
+  their lengths, and the tags by where two digits begin.
 - Every burrow can be won, and with three stars, by a stand-in player that decides four to ten times
   a second. None is won by doing nothing, or by holding on.
-- What the page draws and says, its controls, its saved stars and its layout on a phone. The tests
-  read back the gauges, the cards and some of the canvas's pixels.
-- Which sounds are called for. Nobody has listened to them, and no person has tried the difficulty.
+- The gauges, the cards, the help, the controls, the clock, the saved stars and the layout on a phone.
+- Which sounds are called for.
+
+Nothing checks the purely decorative drawing, such as the hiker and the flying fluff. Nobody has
+listened to the sounds, and no person has tried the difficulty.
 
 ## The code
 
@@ -74,7 +109,7 @@ It's all in site/src.
 | rules/ | The game's rules and their claims, in whole numbers. Start at chase.stet |
 | levels/ | The seven burrows, and how a plan becomes tunnels |
 | geometry/ | Vectors and curves |
-| picture/ | All that's drawn on the canvas. Start at scene.stet |
+| picture/ | All that's drawn on the canvas. Start at scene.stet. strands.stet and signposts.stet lay out the lace and the signs without a canvas, so that tests can measure them |
 | game.stet, controls.stet | The page's state, and the keys and pointers that change it |
 | The other files | The views, and the sound |
 
