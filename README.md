@@ -54,8 +54,8 @@ that return, and don't rule out a panic.
   out a tunnel's direction from a burrow's drawing is only tested.
 - **Wear stays with its own stretch,** and each hundred pixels from the boot has the next number.
   Wear never heals. A stretch only gains any while it's on a rock, and always does if it slides over
-  one, until it's worn through. Each rock on it takes the same toll, which a harder pull never
-  lessens. The size of that toll is only tested.
+  one, until it's worn through. Each rock on it takes the same toll, which is never less for a
+  harder pull over the same distance. The size of that toll is only tested.
 - **Only an overloaded stretch snaps.** A stretch that snapped was off the reel, under more tension
   than it holds, and a chase never goes on with such a stretch. Reeling tightens a slack lace,
   letting go slackens it, and a lace with no tension never snaps.

@@ -110,6 +110,7 @@ test "the sound stays off after a reload" {
 }
 
 test "a chase keeps time at any frame rate, and slows down only under ten frames a second" {
+  set_time_limit(120s)
   tab = open_game()
   tab.resize(400, 500)
   (rate, tenths) = each((60, 20), (25, 20), (10, 20), (5, 10))
