@@ -1,6 +1,7 @@
 import ../geometry/vector { xy }
 import ../rules/chase { Chase }
 import ../rules/fork { Urge, away_from_pull, way_for }
+import ../rules/outlook { is_straining }
 import ./angler { routes }
 import ./level { Level }
 
@@ -36,6 +37,26 @@ test "a wrong turn in the first burrow can be put right, as the advice says" {
   // It takes a beginner a second to notice.
   for _ in 0..100 { chase.tick(false) }
   expect angler.play_on(chase, routes[0], 20).is_won()
+}
+
+// Keeps near one tension while the marmot sprints and another between sprints. It looks ten times a
+// second, and lets go whenever it's warned.
+fn pump(edit chase: Chase, in_sprints: Int, between: Int) {
+  aim = if chase.marmot.mood == :sprinting { in_sprints } else { between }
+  is_reeling = chase.tension < aim and not is_straining(chase)
+  for _ in 0..10 { chase.tick(is_reeling) }
+}
+
+test "a player who heeds the warnings can wear a stretch, reel it in and let it out again" {
+  var chase = Chase(Level(plans[1]).tunnels)
+  while chase.outcome is none and chase.trail.length <= 44_000 { pump(edit chase, 0, 0) }
+  while chase.outcome is none and chase.trail.length <= 58_000 { pump(edit chase, 6000, 0) }
+  while chase.outcome is none and chase.trail.length > 20_000 { pump(edit chase, 9000, 4700) }
+
+  // The third stretch is on the reel, and is far weaker than the red line shows.
+  expect chase.lace.holds(3) < 6000 and chase.limit() > 7500
+  while chase.outcome is none and chase.trail.length <= 21_000 { pump(edit chase, 6200, 4700) }
+  expect chase.outcome is none
 }
 
 test "no burrow is won by leaving the button alone, or by holding it down" {
