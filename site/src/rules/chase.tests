@@ -11,6 +11,11 @@ fn pump_to_fork(edit chase: Chase, tension: Int) {
   }
 }
 
+// Wears one stretch down until it holds no more than this, wherever it is.
+pub fn weaken(edit chase: Chase, stretch: Stretch, holds: Int) {
+  chase.lace.fray([(stretch - 1) * 100 * pixel], max(chase.lace.holds(stretch) - holds, 0))
+}
+
 fn route(chase: Chase) -> List<Int> { chase.trail.legs.map(leg => leg.tunnel.id) }
 
 test "left alone, it dives to its den" {

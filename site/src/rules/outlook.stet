@@ -8,6 +8,8 @@ const close_call = 15 * point
 
 pub type Advice = let_go(Stretch) | wedged | reel_nearly_empty | dead_end | den | exit | fork(Urge)
 
+spec fn Advice.is_warning(self) -> Bool { self is :let_go(_) }
+
 // The first tunnel from the marmot's own that ends at a fork, or that has no way on.
 pub fn last_without_choice(chase: Chase) -> Tunnel {
   var tunnel = chase.trail.tip().tunnel
@@ -54,4 +56,20 @@ pub fn advice(chase: Chase) -> Advice {
     :exit => :exit
     :junction => :fork(chase.urge())
   }
+}
+
+// No snap comes out of the blue. Whichever stretch goes, the advice was already a warning, unless
+// the lace had no tension or the rocks took over 10 points from the stretch in that one tick.
+pub proof fn warns_before_a_snap(chase: Chase, is_reeling: Bool) {
+  require chase.outcome is none, chase.tension > 0
+  claim if after_tick(chase, is_reeling) is some(next) and next.outcome is some(:snapped(stretch)) {
+    advice(chase).is_warning() or next.lace.holds(stretch) < chase.lace.holds(stretch) - 10 * point
+  }
+}
+
+// A claim can only call `tick` through an ordinary function whose result is optional.
+fn after_tick(chase: Chase, is_reeling: Bool) -> Chase? {
+  var next = chase
+  next.tick(is_reeling)
+  next
 }

@@ -1,3 +1,4 @@
+import ./chase { weaken }
 import ./samples { trident, tunnel }
 
 // Each piece of advice that's given in a chase, in order.
@@ -28,4 +29,23 @@ test "hauling the boot to the entrance is shown to be no use" {
   var chase = Chase(trident())
   for _ in 0..6000 { chase.tick(chase.tension < 7000) }
   expect advice(chase) == :wedged
+}
+
+type Points = Int where 15 <= it <= 100
+type NearStretch = Int where 1 <= it <= 8
+
+// The player pumps toward each tension in turn, and looks up ten times a second.
+test "a player who lets go at each warning never snaps a weak stretch, on the reel or off it" (
+  stretch: NearStretch,
+  holds: Points,
+  aims: [Points; 4],
+) {
+  var chase = Chase([tunnel(0, 0, 1, length: 2000)])
+  weaken(edit chase, stretch, holds * point)
+  for look in 0..400 {
+    is_reeling = chase.tension < aims[look / 25 % 4] * point and not is_straining(chase)
+    for _ in 0..10 { chase.tick(is_reeling) }
+  }
+
+  expect chase.outcome is not some(:snapped(_))
 }
