@@ -77,8 +77,11 @@ that return, and don't rule out a panic.
   color for its own wear, and each tag has its own stretch's number. Laying those points and tags
   along the tunnels is only tested. A snap is labeled with the stretch that snapped.
 - **The advice is true.** What it foretells at a fork is what the marmot would do there. It warns,
-  and names the weakest stretch, just when there's tension within 15 points of the limit. That only
-  counts lace that's off the reel, so a weak stretch that comes back out can snap with no warning.
+  and names the stretch, just when there's tension within 15 points of what one holds. That counts
+  the lace that's out, and the next stretch on the reel unless the marmot is resting.
+- **A warning comes before a snap,** unless the lace had no tension a tick earlier, or the stretch
+  lost over 10 points in that tick. That it comes in time to let go is only tested, for a player who
+  takes a tenth of a second.
 
 The proofs about painting stop at the calls to picture/pen.stet. They don't cover which chase the
 page passes in, what the pen does, or what's painted over it. Those about the advice stop short of

@@ -28,7 +28,7 @@ pub view Help(on.close) {
     <p>
       "A rock frays the stretch that's on it, and faster the tighter you pull. "
       "A stretch snaps if the tension goes past what it holds, so ease off while a weak one "
-      "crosses a rock. Stretches that are back on the reel are safe."
+      "crosses a rock. Stretches that are back on the reel are safe until they come out again."
     </p>
     <div class="wide-only"><shortcuts.Sheet commands={controls.commands}/></div>
     <footer><button class="primary" on.click={on.close()}>"Got it"</button></footer>

@@ -93,7 +93,7 @@ fn draw_stretch(pen: Pen, chase: Chase, stretch: Stretch, points: [Vector]) {
 fn draw_number(pen: Pen, chase: Chase, stretch: Stretch, center: Vector) {
   claim (disc(center: center, radius: ring_radius) called) == (advice(chase) == :let_go(stretch))
 
-  if is_straining(chase) and stretch == chase.weakest() {
+  if advice(chase) == :let_go(stretch) {
     disc(pen, "#ff4a35", center, ring_radius)
   }
 

@@ -84,7 +84,7 @@ pub fn Chase.weakest(self) -> Stretch { @lace.weakest(@trail.length) }
 
 // The most tension that the lace can take just now.
 pub fn Chase.limit(self) -> Int {
-  // The gauge draws its red line here, so a player who stays at or under it has to be safe.
+  // The gauge draws its red line here, so the lace snaps just when the tension is past it.
   claim (@outcome is some(:snapped(_))) == (@tension > result)
   claim any stretch in 1..=stretch_count {
     is_out(stretch, @trail.length) and result == @lace.holds(stretch)

@@ -1,14 +1,22 @@
 // What lies ahead of the marmot, which is what the signs and the advice are about.
-import ./burrow { Tunnel, point }
+import ./burrow { Tunnel, pixel, point }
 import ./chase { Chase, head_start }
 import ./fork { Urge, choose, way_for }
-import ./lace { Stretch, is_out, lace_length, stretch_length }
+import ./lace { Stretch, is_out, lace_length, stretch_count, stretch_length }
 
 const close_call = 15 * point
 
-pub type Advice = let_go(Stretch) | wedged | reel_nearly_empty | dead_end | den | exit | fork(Urge)
+pub type Advice =
+  | let_go(Stretch)
+  | weak_stretch_next(Stretch)
+  | wedged
+  | reel_nearly_empty
+  | dead_end
+  | den
+  | exit
+  | fork(Urge)
 
-spec fn Advice.is_warning(self) -> Bool { self is :let_go(_) }
+spec fn Advice.is_warning(self) -> Bool { self is :let_go(_) | :weak_stretch_next(_) }
 
 // The first tunnel from the marmot's own that ends at a fork, or that has no way on.
 pub fn last_without_choice(chase: Chase) -> Tunnel {
@@ -23,9 +31,17 @@ pub fn last_without_choice(chase: Chase) -> Tunnel {
   tunnel
 }
 
-pub fn is_straining(chase: Chase) -> Bool {
-  chase.tension > 0 and chase.tension > chase.limit() - close_call
+// The stretch that the player has to let go for. A lace takes a while to go slack, so that counts
+// the next one to leave the reel, unless the marmot is resting and can't take it out.
+pub fn stretch_at_risk(chase: Chase) -> Stretch? {
+  if chase.tension == 0 { return none }
+  if chase.tension > chase.limit() - close_call { return chase.weakest() }
+  if chase.marmot.mood == :resting { return none }
+  next = chase.lace.weakest(chase.trail.length + stretch_length)
+  if chase.tension > chase.lace.holds(next) - close_call { next } else { none }
 }
+
+pub fn is_straining(chase: Chase) -> Bool { stretch_at_risk(chase) is not none }
 
 // The one thing that the player most needs to know.
 pub fn advice(chase: Chase) -> Advice {
@@ -35,6 +51,15 @@ pub fn advice(chase: Chase) -> Advice {
   claim if result is :let_go(stretch) {
     is_out(stretch, chase.trail.length) and chase.lace.holds(stretch) == chase.limit()
   }
+
+  // Failing that, it warns just when the same goes for the next stretch on the reel, and the marmot
+  // is up. The gauge, the creak and the glow sound the alarm along with either warning.
+  claim if result is :weak_stretch_next(stretch) { is_coming_out_weak(chase, stretch) }
+  claim every stretch in 1..=stretch_count {
+    if is_coming_out_weak(chase, stretch) { result.is_warning() }
+  }
+
+  claim is_straining(chase) == result.is_warning()
 
   // What it foretells at a fork is what the marmot would do there now.
   spec ahead = last_without_choice(chase)
@@ -47,7 +72,11 @@ pub fn advice(chase: Chase) -> Advice {
   claim if result is :exit { ahead.ending == :exit }
   claim if result is :den | :dead_end { ahead.ending is :den | :dead_end }
 
-  if is_straining(chase) { return :let_go(chase.weakest()) }
+  if stretch_at_risk(chase) is some(stretch) {
+    if is_out(stretch, chase.trail.length) { return :let_go(stretch) }
+    return :weak_stretch_next(stretch)
+  }
+
   if chase.trail.length == head_start and chase.marmot.pace(chase.tension) < 0 { return :wedged }
   if chase.trail.length > lace_length - 2 * stretch_length { return :reel_nearly_empty }
   match last_without_choice(chase).ending {
@@ -56,6 +85,13 @@ pub fn advice(chase: Chase) -> Advice {
     :exit => :exit
     :junction => :fork(chase.urge())
   }
+}
+
+spec fn is_coming_out_weak(chase: Chase, stretch: Stretch) -> Bool {
+  not is_out(stretch, chase.trail.length)
+    and is_out(stretch, chase.trail.length + 100 * pixel)
+    and chase.marmot.mood != :resting
+    and chase.tension > max(chase.lace.holds(stretch) - 15 * point, 0)
 }
 
 // No snap comes out of the blue. Whichever stretch goes, the advice was already a warning, unless

@@ -16,6 +16,13 @@ test "a player who holds on is warned before the lace snaps" {
   expect advice_heard(trident(), true) == [:fork(:dive), :fork(:bolt), :let_go(1)]
 }
 
+test "a weak stretch is named while it's still on the reel" {
+  var chase = Chase(trident())
+  weaken(edit chase, 3, 20 * point)
+  for _ in 0..20 { chase.tick(true) }
+  expect chase.limit() == 100 * point and advice(chase) == :weak_stretch_next(3)
+}
+
 test "a player who does nothing is warned of the den, and of the end of the lace" {
   expect advice_heard(trident(), false) == [:fork(:dive), :den]
   expect advice_heard([tunnel(0, 0, 0)], false) == [:fork(:dive), :reel_nearly_empty]
