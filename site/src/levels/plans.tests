@@ -1,7 +1,7 @@
 import ../geometry/vector { xy }
 import ../rules/chase { Chase }
 import ../rules/fork { Urge, away_from_pull, way_for }
-import ../rules/outlook { is_straining }
+import ../rules/outlook { advice, is_straining }
 import ./angler { routes }
 import ./level { Level }
 
@@ -57,6 +57,24 @@ test "a player who heeds the warnings can wear a stretch, reel it in and let it 
   expect chase.lace.holds(3) < 6000 and chase.limit() > 7500
   while chase.outcome is none and chase.trail.length <= 21_000 { pump(edit chase, 6200, 4700) }
   expect chase.outcome is none
+}
+
+test "a player who frays the lace too far in a dead end isn't told to keep hauling" {
+  var chase = Chase(Level(plans[3]).tunnels)
+  while chase.outcome is none and not chase.trail.has_reached(:dead_end) {
+    chase.tick(angler.wants_to_reel(chase, [0, 1, 3]))
+  }
+
+  // Each short haul drags the same stretches over the rocks, and then the marmot runs back.
+  while chase.outcome is none and chase.limit() >= 2900 and chase.ticks < 60_000 {
+    is_short = chase.trail.tip().end() - chase.trail.length < 20_000
+    chase.tick(is_short and chase.tension < chase.limit() - 200)
+  }
+
+  for _ in 0..2000 { chase.tick(false) }
+  expect chase.outcome is none and chase.trail.has_reached(:dead_end)
+  expect chase.limit() < 2900 and chase.marmot.pull() > 3600
+  expect advice(chase) != :dead_end
 }
 
 test "no burrow is won by leaving the button alone, or by holding it down" {
