@@ -93,9 +93,7 @@ fn draw_stretch(pen: Pen, chase: Chase, stretch: Stretch, points: [Vector]) {
 fn draw_number(pen: Pen, chase: Chase, stretch: Stretch, center: Vector) {
   claim (disc(center: center, radius: ring_radius) called) == (advice(chase) == :let_go(stretch))
 
-  if advice(chase) == :let_go(stretch) {
-    disc(pen, "#ff4a35", center, ring_radius)
-  }
+  if advice(chase) == :let_go(stretch) { disc(pen, "#ff4a35", center, ring_radius) }
 
   disc(pen, color_of(chase, stretch), center, 8.5)
   label(pen, "#24150d", "{stretch}", center, 10.5)

@@ -72,6 +72,12 @@ pub fn advice(chase: Chase) -> Advice {
   claim if result is :exit { ahead.ending == :exit }
   claim if result is :den | :dead_end { ahead.ending is :den | :dead_end }
 
+  // It never asks for a haul from the back of a dead end if the lace can neither move the marmot
+  // nor tire it.
+  claim if result is :dead_end and chase.trail.has_reached(:dead_end) {
+    chase.limit() > chase.marmot.pull() or chase.limit() >= 30 * point
+  }
+
   if stretch_at_risk(chase) is some(stretch) {
     if is_out(stretch, chase.trail.length) { return :let_go(stretch) }
     return :weak_stretch_next(stretch)
