@@ -79,6 +79,8 @@ that return, and don't rule out a panic.
 - **The advice is true.** What it foretells at a fork is what the marmot would do there. It warns,
   and names the stretch, just when there's tension within 15 points of what one holds. That counts
   the lace that's out, and the next stretch on the reel unless the marmot is resting.
+- **It says when a dead end is hopeless,** which is when the lace holds less than 30 and can't move
+  the marmot. From then on, no pull that's under the red line ever moves it.
 - **A warning comes before a snap,** unless the lace had no tension a tick earlier, or the stretch
   lost over 10 points in that tick. That it comes in time to let go is only tested, for a player who
   takes a tenth of a second.

@@ -74,7 +74,7 @@ test "a player who frays the lace too far in a dead end isn't told to keep hauli
   for _ in 0..2000 { chase.tick(false) }
   expect chase.outcome is none and chase.trail.has_reached(:dead_end)
   expect chase.limit() < 2900 and chase.marmot.pull() > 3600
-  expect advice(chase) != :dead_end
+  expect advice(chase) == :stuck
 }
 
 test "no burrow is won by leaving the button alone, or by holding it down" {

@@ -55,6 +55,8 @@ pub type Chase {
   claim if @outcome is none and @ticks > 0 and @trail.is_at_end() {
     @trail.tip().tunnel.ending is :junction | :dead_end
   }
+  // A marmot sits tight at the back of a dead end.
+  claim if @ticks > 0 and @trail.has_reached(:dead_end) { @marmot.mood == :resting }
   // A marmot that has come out always gives up the boot, unless the lace snapped as it did.
   claim if @ticks > 0 and @trail.is_at_end() and @trail.tip().tunnel.ending == :exit {
     @outcome is some(:boot_back | :snapped(_))
