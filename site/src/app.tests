@@ -43,6 +43,16 @@ test "a screen that's too narrow for the burrow has a map of it" {
   expect color(tab, 212.0 + 1110.0 * 140.0 / 1280.0, 70.0).g == 0xdc
 }
 
+test "so has a phone on its side, which is too low for it" {
+  tab = open_game()
+  tab.resize(844, 390)
+  tab.click("Burrow 7: The Old Warren")
+  wait(200ms)
+
+  // This is the red dot for a den that's below the bottom of the picture.
+  expect color(tab, 696.0 + 800.0 * 140.0 / 1280.0, 114.0).g == 0x6a
+}
+
 test "random clicks and keys never break the page" {
   set_time_limit(120s)
   open_game().run_random_steps(40)
