@@ -11,3 +11,17 @@ test "a small window follows the marmot as far as the world's edges" {
   expect camera.corner_for(xy(700.0, 300.0)) == xy(450.0, 0.0)
   expect camera.corner_for(xy(1200.0, 600.0)) == xy(780.0, 0.0)
 }
+
+type Width = Int where 200 <= it <= 4000
+type Height = Int where 180 <= it <= 2200
+
+test "a picture of any size either shows all of the world or calls for the map" (
+  width: Width,
+  height: Height,
+) {
+  camera = Camera(F64(width), F64(height))
+  near = camera.corner_for(xy(0.0, 0.0))
+  far = near + camera.size
+  shows_all = near.x <= 0.0 and near.y <= 0.0 and far.x >= 1279.0 and far.y >= 639.0
+  expect camera.is_narrow() != shows_all
+}
