@@ -20,7 +20,9 @@ pub fn Camera.new(width: F64, height: F64) -> Camera {
   Camera { size: xy(width, height) / scale, scale }
 }
 
-pub fn Camera.is_narrow(self) -> Bool { @size.x < world_width - 1.0 }
+pub fn Camera.is_cropped(self) -> Bool {
+  @size.x < world_width - 1.0 or @size.y < world_height - 1.0
+}
 
 // The size of everything that can come into view, which is the world and any margin around it.
 pub fn Camera.reach(self) -> Vector { xy(max(@size.x, world_width), max(@size.y, world_height)) }

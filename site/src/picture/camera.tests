@@ -23,5 +23,5 @@ test "a picture of any size either shows all of the world or calls for the map" 
   near = camera.corner_for(xy(0.0, 0.0))
   far = near + camera.size
   shows_all = near.x <= 0.0 and near.y <= 0.0 and far.x >= 1279.0 and far.y >= 639.0
-  expect camera.is_narrow() != shows_all
+  expect camera.is_cropped() != shows_all
 }

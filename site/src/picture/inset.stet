@@ -1,4 +1,4 @@
-// A small map of the whole burrow, for a screen that's too narrow to show it.
+// A small map of the whole burrow, for a screen that's too small to show it.
 import browser
 import ../geometry/vector { xy }
 import ../levels/level { Level, pixels, world_width }

@@ -55,7 +55,7 @@ pub fn draw(pen: Pen, backdrop: Backdrop, level: Level, chase: Chase, seconds: F
     some(outcome) => finale.draw(pen, level, chase, outcome, seconds)
   }
 
-  if chase.outcome is none and backdrop.camera.is_narrow() {
+  if chase.outcome is none and backdrop.camera.is_cropped() {
     look_from(pen, Vector {}, backdrop.density / backdrop.camera.scale)
     inset.draw(pen, backdrop.camera, level, chase)
   }
