@@ -1,7 +1,8 @@
 // These read the canvas itself, and compare it with the same chase played by the rules alone.
-import test_tabs { BrowserTab, TestColor, wait }
+import test_tabs { BrowserTab, TestColor, css, wait }
 import ./geometry/vector { Vector, xy }
 import ./levels/plans { plans }
+import ./picture/camera { Camera }
 import ./picture/ruler { gap, part_of, traveled }
 import ./picture/signposts { signs_ahead }
 import ./picture/strands { Strand, lay_out, whole }
@@ -136,6 +137,21 @@ test "the small map's lace follows the route, and keeps out of the other tunnels
   }
 
   for id in 3..level.curves.size { expect not is_laced_on_map(tab, level.curves[id].at(100.0)) }
+}
+
+test "on a small phone, the map doesn't hide the boot on its way to the exit" {
+  set_time_limit(120s)
+  (tab, level) = (open_burrow(0), Level(plans[0]))
+  tab.resize(667, 375)
+  var chase = Chase(level.tunnels)
+  for i, time in [5s, 1200ms, 4200ms, 1300ms, 4400ms] { play(tab, edit chase, time, i % 2 == 1) }
+  expect chase.outcome is none and chase.trail.tip().tunnel.ending == :exit
+
+  canvas = tab.bounding_box(css("canvas"))
+  camera = Camera(canvas.width, canvas.height)
+  boot = traveled(level, chase, 0.0, 10.0)[0]
+  on_screen = (boot - camera.corner_for(boot)) * camera.scale
+  expect [3.0, 5.0, 7.0].any(ahead => color_of(tab, on_screen + xy(ahead, 0.0)).r > 0xa0)
 }
 
 const den_red = TestColor { r: 0xb8, g: 0x36, b: 0x2b, a: 255 }
