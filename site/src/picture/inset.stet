@@ -1,6 +1,6 @@
 // A small map of the whole burrow, for a screen that's too small to show it.
 import browser
-import ../geometry/vector { xy }
+import ../geometry/vector { Vector, xy }
 import ../levels/level { Level, pixels, world_width }
 import ../rules/chase { Chase }
 import ./camera { Camera }
@@ -15,10 +15,19 @@ const margin = 8.0
 const highest = 90.0
 const depth = 540.0
 
+// The map's top left on the screen.
+fn corner_for(camera: Camera, boot: Vector) -> Vector {
+  _ = boot
+  xy(camera.size.x * camera.scale - width - margin, top)
+}
+
 // The pen's units have to be the screen's pixels.
 pub fn draw(pen: Pen, camera: Camera, level: Level, chase: Chase) {
   scale = width / world_width
-  pen.translate(camera.size.x * camera.scale - width - margin, top)
+  length = pixels(chase.trail.length)
+  boot = level.place_on(chase.trail, length)
+  corner = corner_for(camera, boot)
+  pen.translate(corner.x, corner.y)
   pen.scale(scale, scale)
   pen.translate(0, -highest)
   slab(pen, "#21150fdd", xy(world_width / 2.0, highest + depth / 2.0), world_width, depth, 60.0)
@@ -29,8 +38,7 @@ pub fn draw(pen: Pen, camera: Camera, level: Level, chase: Chase) {
     if tunnel.ending == :den { disc(pen, "#ff6a55", end, 36.0) }
   }
 
-  length = pixels(chase.trail.length)
   lace = List.filled_by(61, i => level.place_on(chase.trail, length * F64(i) / 60.0))
   line(pen, "#fff6d6", 14.0, lace)
-  disc(pen, "#ffd84d", level.place_on(chase.trail, length), 32.0)
+  disc(pen, "#ffd84d", boot, 32.0)
 }
