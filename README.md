@@ -100,6 +100,8 @@ its wording. They all assume that Stet's pages behave as its experimental model 
 - Every burrow can be won, and with three stars, by a stand-in player that decides four to ten times
   a second. None is won by doing nothing, or by holding on.
 - The gauges, the cards, the help, the controls, the clock, the saved stars and the layout on a phone.
+- A picture that's too small for the burrow has a map, which moves aside for the boot and the signs
+  near it. In a tiny window it's left out while there's no room for it.
 - Which sounds are called for.
 
 Nothing checks the purely decorative drawing, such as the hiker and the flying fluff. Nobody has

@@ -1,30 +1,38 @@
+import ../levels/level { Plan }
 import ../levels/plans { plans }
-import ./signposts { signs_ahead }
 
 type Width = Int where 320 <= it <= 1400
 type Height = Int where 180 <= it <= 800
 
-// Whether the map is over a place in the world, while the camera follows the boot.
-fn is_hidden(camera: Camera, boot: Vector, place: Vector) -> Bool {
-  on_map = (place - camera.corner_for(boot)) * camera.scale - corner_for(camera, boot)
-  camera.is_cropped() and 0.0 <= on_map.x <= 140.0 and 0.0 <= on_map.y <= 60.0
+// A place where the boot can be, and the signs that are up while it's there.
+data Stop { boot: Vector, signs: List<Sign> }
+
+fn stops_in(plan: Plan) -> List<Stop> {
+  level = Level(plan)
+  level.tunnels.flat_map(tunnel => {
+    signs = signs_ahead(level, Chase(level.tunnels.sorted_by(it => it.id != tunnel.id)))
+    level.curves[tunnel.id].points.map(boot => Stop { boot, signs })
+  })
 }
 
-test "the map never hides the boot, or a sign at the fork that it has come to" (
-  across: Width,
-  down: Height,
-) {
+test "the map never hides the boot, or a sign that it's coming to" (across: Width, down: Height) {
   camera = Camera(F64(across), F64(down))
-  for plan in plans {
-    level = Level(plan)
-    for id, curve in level.curves {
-      for boot in curve.points { expect not is_hidden(camera, boot, boot) }
-
-      if level.tunnels[id].ways_on(level.tunnels).size < 2 { continue }
-      chase = Chase(level.tunnels.sorted_by(tunnel => tunnel.id != id))
-      for sign in signs_ahead(level, chase) {
-        expect not is_hidden(camera, curve.end(), sign.center)
-      }
+  for stop in plans.flat_map(plan => stops_in(plan)) {
+    corner = corner_for(camera, stop.boot, stop.signs) else continue
+    near = stop.signs.filter(sign => (sign.center - stop.boot).length() < 250.0)
+    for place in near.map(sign => sign.center) + [stop.boot] {
+      on_map = (place - camera.corner_for(stop.boot)) * camera.scale - corner
+      expect not (0.0 <= on_map.x <= 140.0 and 0.0 <= on_map.y <= 60.0)
     }
+  }
+}
+
+// These are the pictures on phones of 360 by 640, 667 by 375 and 844 by 390.
+test "a phone has room for the map wherever the marmot is, and it keeps off the exit at the end" {
+  (across, down) = each((360.0, 420.0), (667.0, 221.0), (844.0, 263.0))
+  camera = Camera(across, down)
+  for plan in plans {
+    for stop in stops_in(plan) { expect corner_for(camera, stop.boot, stop.signs) is not none }
+    expect corner_for(camera, xy(1000.0, 300.0), []) == xy(8.0, 62.0)
   }
 }
