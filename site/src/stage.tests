@@ -86,6 +86,19 @@ test "the lace is painted round each bend, and its tenth tag is the first to hav
   check_lace(tab, level, chase)
 }
 
+const ring_red = TestColor { r: 0xff, g: 0x4a, b: 0x35, a: 255 }
+
+test "the first stretch's tag shows over the marmot when it's about to snap" {
+  (tab, level) = (open_burrow(0), Level(plans[0]))
+  var chase = Chase(level.tunnels)
+  play(tab, edit chase, 1800ms, true)
+  expect chase.outcome is none and chase.tension > 8500
+
+  middle = traveled(level, chase, 50.0, 60.0)[0]
+  for side in [-11.0, 11.0] { expect color_of(tab, middle + xy(side, 0.0)) == ring_red }
+  expect 2 <= ink_width(tab, middle) <= 7
+}
+
 const violet = TestColor { r: 0xc9, g: 0xa4, b: 0xff, a: 255 }
 const blue = TestColor { r: 0x6c, g: 0xc4, b: 0xff, a: 255 }
 const green = TestColor { r: 0x8f, g: 0xe0, b: 0x8a, a: 255 }
