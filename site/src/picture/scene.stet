@@ -3,6 +3,7 @@ import browser
 import ../geometry/vector { Vector }
 import ../levels/level { Level }
 import ../rules/chase { Chase }
+import ../rules/outlook { advice }
 import ./bootlace
 import ./camera { Camera }
 import ./earth
@@ -10,7 +11,7 @@ import ./finale
 import ./hiker
 import ./inset
 import ./landscape
-import ./pen { Pen }
+import ./pen { Pen, label }
 import ./signs
 import ./strands
 import ./thief
@@ -62,6 +63,13 @@ pub fn draw(pen: Pen, backdrop: Backdrop, level: Level, chase: Chase, seconds: F
 }
 
 fn draw_chase(pen: Pen, level: Level, chase: Chase, seconds: F64) {
+  // Whichever stretch a warning names, its number is written after the marmot is drawn.
+  claim after thief.draw_running(_, _, _, _) returned _ {
+    if advice(chase) is :let_go(stretch) | :weak_stretch_next(stretch) {
+      label(words: "{stretch}") called
+    }
+  }
+
   pose = hiker.reeling(chase)
   signs.draw(pen, level, chase, seconds)
   bootlace.draw(pen, level, chase, strands.whole(chase, hiker.stand(level) + pose.hands))
