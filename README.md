@@ -75,7 +75,8 @@ that return, and don't rule out a panic.
   Finding the next fork, and hanging each sign in its way, are only tested.
 - **The lace is painted as it's laid out.** Each stretch is drawn through all of its points, in the
   color for its own wear, and each tag has its own stretch's number. Laying those points and tags
-  along the tunnels is only tested. A snap is labeled with the stretch that snapped.
+  along the tunnels is only tested. A stretch that the advice warns of has its number ringed, on top
+  of the marmot. A snap is labeled with the stretch that snapped.
 - **The advice is true.** What it foretells at a fork is what the marmot would do there. It warns,
   and names the stretch, just when there's tension within 15 points of what one holds. That counts
   the lace that's out, and the next stretch on the reel unless the marmot is resting.

@@ -4,7 +4,7 @@ import ../geometry/vector { Vector, xy }
 import ../levels/level { Level, pixels }
 import ../rules/chase { Chase }
 import ../rules/lace { Stretch, holds_when_new }
-import ../rules/outlook { advice, is_straining }
+import ../rules/outlook { advice, is_straining, stretch_at_risk }
 import ./pen { Pen, disc, label, line, scatter }
 import ./strands { Piece, lay_out, to_hands }
 
@@ -89,12 +89,24 @@ fn draw_stretch(pen: Pen, chase: Chase, stretch: Stretch, points: [Vector]) {
   disc(pen, "#a98a66", points[0], 3.2)
 }
 
-// The stretch that's about to go has a red ring round its number.
+// The stretch that's about to go has a red ring round its number, even if it's too short for a tag.
+// One that's still on the reel is shown at the entrance.
+pub fn draw_warning(pen: Pen, level: Level, chase: Chase, piece: Piece) {
+  claim (disc(radius: ring_radius) called) == (advice(chase) is :let_go(_) | :weak_stretch_next(_))
+  claim if advice(chase) is :let_go(stretch) | :weak_stretch_next(stretch) {
+    label(words: "{stretch}") called
+  }
+
+  claim before label(_, _, _, center, _) { disc(center: center, radius: ring_radius) called }
+
+  stretch = stretch_at_risk(chase) else return
+  strands = lay_out(level, chase, piece)
+  center = strands.first_where(strand => strand.stretch == stretch)?.middle() else level.entrance()
+  disc(pen, "#ff4a35", center, ring_radius)
+  draw_number(pen, chase, stretch, center)
+}
+
 fn draw_number(pen: Pen, chase: Chase, stretch: Stretch, center: Vector) {
-  claim (disc(center: center, radius: ring_radius) called) == (advice(chase) == :let_go(stretch))
-
-  if advice(chase) == :let_go(stretch) { disc(pen, "#ff4a35", center, ring_radius) }
-
   disc(pen, color_of(chase, stretch), center, 8.5)
   label(pen, "#24150d", "{stretch}", center, 10.5)
 }

@@ -25,6 +25,8 @@ pub fn whole(chase: Chase, hands: Vector) -> Piece {
 // number goes on its tag, unless it's too short for one.
 pub data Strand { stretch: Stretch, points: List<Vector>, tag: Vector?, is_at_entrance: Bool }
 
+pub fn Strand.middle(self) -> Vector { @points[@points.size / 2] }
+
 // The strands run from the entrance to the boot.
 pub fn lay_out(level: Level, chase: Chase, piece: Piece) -> List<Strand> {
   length = pixels(chase.trail.length) - piece.pulled_in
