@@ -77,9 +77,10 @@ that return, and don't rule out a panic.
   color for its own wear, and each tag has its own stretch's number. Laying those points and tags
   along the tunnels is only tested. A stretch that the advice warns of has its number ringed, on top
   of the marmot. A snap is labeled with the stretch that snapped.
-- **The advice is true.** What it foretells at a fork is what the marmot would do there. It warns,
-  and names the stretch, just when there's tension within 15 points of what one holds. That counts
-  the lace that's out, and the next stretch on the reel unless the marmot is resting.
+- **The advice is true.** What it foretells at a fork is what the marmot would do there, and it never
+  mistakes an exit, a den or a dead end for another. It warns, and names the stretch, just when
+  there's tension within 15 points of what one holds. That counts the lace that's out, and the next
+  stretch on the reel unless the marmot is resting.
 - **It says when a dead end is hopeless,** which is when the lace holds less than 30 and can't move
   the marmot. From then on, no pull that's under the red line ever moves it.
 - **A warning comes before a snap,** unless the lace had no tension a tick earlier, or the stretch

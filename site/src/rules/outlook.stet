@@ -78,7 +78,13 @@ pub fn advice(chase: Chase) -> Advice {
 
   // It only calls an exit the way out, and never tells the player to haul the marmot from one.
   claim if result is :exit { ahead.ending == :exit }
-  claim if result is :den | :dead_end { ahead.ending is :den | :dead_end }
+  claim if result is :den { ahead.ending == :den }
+  claim if result is :dead_end { ahead.ending == :dead_end }
+  claim if result is :fork(_) { ahead.ending == :junction }
+
+  // The notes about the lace's two ends can crowd those out, so they have to be true.
+  claim if result is :wedged { chase.trail.length == 130 * pixel }
+  claim if result is :reel_nearly_empty { chase.trail.length > 2200 * pixel }
 
   // It never asks for a haul from the back of a dead end if the lace can neither move the marmot
   // nor tire it.
@@ -86,6 +92,7 @@ pub fn advice(chase: Chase) -> Advice {
     chase.limit() > chase.marmot.pull() or chase.limit() >= 30 * point
   }
 
+  // It says that the marmot is stuck instead, unless there's a warning to give.
   claim (result is :stuck) == (is_stuck(chase) and not result.is_warning())
 
   if stretch_at_risk(chase) is some(stretch) {
