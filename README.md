@@ -11,6 +11,16 @@ has only been tried in Chromium.
     stet test           # runs the tests, some of them in Chromium
     stet release        # writes the site to site/dist
 
+## Questions for the owner
+
+- Should a hopeless dead end finish the chase? Today the advice says to start again, and the clock
+  runs on. With a lace that holds a little over 30, it still says to haul, which is barely possible.
+- Should the red line drop early for a weak stretch that's next off the reel? Today it only counts
+  the lace that's out, and the gauge turns red along with the warning.
+- Should the warning come sooner? Its 15 points can go by in a fifth of a second on a worn lace.
+- Should the cards fold away on a small screen? On a phone on its side they cover some or all of the
+  map before a chase. At 320 pixels wide the gauge's limit is cut off too.
+
 ## How to play
 
 Hold **Space**, the button or the picture to reel in, and let go to give slack. **P** pauses, **R**
@@ -81,8 +91,8 @@ that return, and don't rule out a panic.
   mistakes an exit, a den or a dead end for another. It warns, and names the stretch, just when
   there's tension within 15 points of what one holds. That counts the lace that's out, and the next
   stretch on the reel unless the marmot is resting.
-- **It says when a dead end is hopeless,** which is when the lace holds less than 30 and can't move
-  the marmot. From then on, no pull that's under the red line ever moves it.
+- **It says when a dead end is hopeless,** which is when the marmot is at the back of one, and the
+  lace holds less than 30 and can't move it. From then on, no pull under the red line ever does.
 - **A warning comes before a snap,** unless the lace had no tension a tick earlier, or the stretch
   lost over 10 points in that tick. That it comes in time to let go is only tested, for a player who
   takes a tenth of a second.
@@ -102,8 +112,8 @@ its wording. They all assume that Stet's pages behave as its experimental model 
 - Every burrow can be won, and with three stars, by a stand-in player that decides four to ten times
   a second. None is won by doing nothing, or by holding on.
 - The gauges, the cards, the help, the controls, the clock, the saved stars and the layout on a phone.
-- A picture that's too small for the burrow has a map, which moves aside for the boot and the signs
-  near it. In a tiny window it's left out while there's no room for it.
+- That a picture that's too small for the burrow has a map, which moves aside for the boot and the
+  signs near it. In a tiny window it's left out while there's no room for it.
 - Which sounds are called for.
 
 Nothing checks the purely decorative drawing, such as the hiker and the flying fluff. Nobody has
