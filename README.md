@@ -11,16 +11,6 @@ has only been tried in Chromium.
     stet test           # runs the tests, some of them in Chromium
     stet release        # writes the site to site/dist
 
-## Questions for the owner
-
-- Should a hopeless dead end finish the chase? Today the advice says to start again, and the clock
-  runs on. With a lace that holds a little over 30, it still says to haul, which is barely possible.
-- Should the red line drop early for a weak stretch that's next off the reel? Today it only counts
-  the lace that's out, and the gauge turns red along with the warning.
-- Should the warning come sooner? Its 15 points can go by in a fifth of a second on a worn lace.
-- Should the cards fold away on a small screen? On a phone on its side they cover some or all of the
-  map before a chase. At 320 pixels wide the gauge's limit is cut off too.
-
 ## How to play
 
 Hold **Space**, the button or the picture to reel in, and let go to give slack. **P** pauses, **R**
@@ -38,6 +28,17 @@ turn, haul it back past the fork and it chooses again.
 The lace has 24 stretches, numbered from the boot, and a new one holds a tension of 100. Each rock
 frays the stretch that's on it, and faster the tighter you pull. Every stretch that's off the reel
 bears the whole tension, so the weakest sets the red line on the gauge.
+
+"Let go!" warns of a stretch that's close to snapping. Let go within 0.3 s of its start and stay off
+until it clears, and you won't snap a stretch that held 35 or more when it began. A weaker one may
+go sooner than that. The warning never comes with more than 35 points to spare.
+
+The chase is lost as soon as the marmot is at the back of a dead end, and the lace holds less than
+30 and can't move it. A lace that holds 30 or more plays on, however hard the haul.
+
+On a small screen, the card before a chase or in a pause can be folded away to see the whole burrow.
+The lace and its tags never cover a sign's words. While the browser has the sound suspended, each
+press or release asks it to resume.
 
 A win earns a star, with one more for speed and one for sparing the lace. The browser keeps your
 best results.
