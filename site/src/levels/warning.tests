@@ -1,6 +1,7 @@
 // Whether "Let go!" comes in time for a person, in the game's own burrows.
 import ../rules/burrow { point }
-import ../rules/chase { Chase }
+import ../rules/chase { Chase, weaken }
+import ../rules/lace { Stretch }
 import ../rules/outlook { is_straining }
 import ./level { Level }
 import ./plans { plans }
@@ -40,4 +41,41 @@ test "a new lace is warned of at 1.62 s in The Front Porch, and snaps at 2.24 s"
   expect chase.ticks == 162
   while chase.outcome is none { chase.tick(true) }
   expect chase.ticks == 224 and chase.outcome == some(:snapped(1))
+}
+
+type Burrow = Int where 0 <= it <= 6
+type Holds = Int where 35 <= it <= 100
+type Aim = Int where 0 <= it <= 110
+type Delay = Int where 0 <= it <= 30
+
+// Takes 0.3 s to answer a warning, with the reel held for all but a gap, and then stays off until
+// it clears.
+fn answer(take chase: Chase, gap: (Delay, Delay)) -> Chase {
+  for tick in 0..30 { chase.tick(not gap.0 <= tick < gap.1) }
+  while chase.outcome is none and is_straining(chase) { chase.tick(false) }
+  chase
+}
+
+// The player pumps toward each tension in turn. Wherever a warning begins, slow answers are tried.
+test "whoever lets go within 0.3 s of a warning keeps every stretch that held 35" (
+  number: Burrow,
+  worn: [(Stretch, Holds); 8],
+  aims: [Aim; 6],
+  gap: (Delay, Delay),
+) {
+  set_time_limit(120s)
+  var chase = Chase(Level(plans[number]).tunnels), was_warned = false
+  for (stretch, holds) in worn { weaken(edit chase, stretch, holds * point) }
+  while chase.outcome is none and chase.ticks < 3000 {
+    chase.tick(chase.tension < aims[chase.ticks / 170 % 6] * point and not was_warned)
+    is_warned = is_straining(chase)
+    if is_warned and not was_warned {
+      for later in [answer(chase, (0, 0)), answer(chase, gap)] {
+        expect not (later.outcome is some(:snapped(stretch))
+          and chase.lace.holds(stretch) >= 35 * point)
+      }
+    }
+
+    was_warned = is_warned
+  }
 }
