@@ -89,14 +89,15 @@ that return, and don't rule out a panic.
   along the tunnels is only tested. A stretch that the advice warns of has its number ringed, on top
   of the marmot. A snap is labeled with the stretch that snapped.
 - **The advice is true.** What it foretells at a fork is what the marmot would do there, and it never
-  mistakes an exit, a den or a dead end for another. It warns, and names the stretch, just when
-  there's tension within 15 points of what one holds. That counts the lace that's out, and the next
-  stretch on the reel unless the marmot is resting.
+  mistakes an exit, a den or a dead end for another. It warns whenever there's tension within 15
+  points of what a stretch holds. That counts the lace that's out, and the next stretch on the reel
+  unless the marmot is resting. It warns sooner just when its rehearsal of holding on for 0.34 s
+  overloads such a stretch, and never with more than 35 points to spare. It names the stretch.
 - **It says when a dead end is hopeless,** which is when the marmot is at the back of one, and the
   lace holds less than 30 and can't move it. From then on, no pull under the red line ever does.
 - **A warning comes before a snap,** unless the lace had no tension a tick earlier, or the stretch
-  lost over 10 points in that tick. That it comes in time to let go is only tested, for a player who
-  takes a tenth of a second.
+  lost over 10 points in that tick. The rehearsal itself, and so that a warning comes in time to let
+  go, is only tested.
 
 The proofs about painting stop at the calls to picture/pen.stet. They don't cover which chase the
 page passes in, what the pen does, or what's painted over it. Those about the advice stop short of
@@ -104,6 +105,9 @@ its wording. They all assume that Stet's pages behave as its experimental model 
 
 ### Only tested
 
+- That 0.3 s is enough to answer a warning, for a stretch that held 35 or more, with drawn wear and
+  play in the seven burrows. The other 0.04 s allows for a screen that draws 30 frames a second. A
+  lace that holds 90 or more got no earlier warning in that play.
 - Where the lace lies. In all seven burrows, each stretch is measured against its own part of the
   route: within 2.5 pixels of the middle when it's tight, and between the walls when it's slack.
 - The signs at every fork of every burrow, against a table that was written by hand.

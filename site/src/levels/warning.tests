@@ -3,6 +3,7 @@ import ../rules/burrow { point }
 import ../rules/chase { Chase, weaken }
 import ../rules/lace { Stretch }
 import ../rules/outlook { is_straining }
+import ../rules/samples { tunnel }
 import ./level { Level }
 import ./plans { plans }
 
@@ -77,5 +78,39 @@ test "whoever lets go within 0.3 s of a warning keeps every stretch that held 35
     }
 
     was_warned = is_warned
+  }
+}
+
+// Here the stretch comes out for a player who lets go in time, and not for one who holds on longer.
+test "a weak stretch that only just leaves the reel as a sprint ends gets one warning, in time" {
+  var chase = Chase([tunnel(0, 0, 1, length: 2000)])
+  weaken(edit chase, 5, 40 * point)
+  for tick in 0..334 { chase.tick(tick < 109) }
+  var warnings = 0
+  while chase.outcome is none and chase.ticks < 400 {
+    was_warned = is_straining(chase)
+    chase.tick(true)
+    if is_straining(chase) and not was_warned {
+      warnings += 1
+      expect answer(chase, (0, 0)).outcome is none
+    }
+  }
+
+  expect warnings == 1
+}
+
+type Sound = Int where 95 <= it <= 100
+
+test "a sound lace is only warned of within 15 points, so the advice for the fork still shows" (
+  number: Burrow,
+  holds: Sound,
+  aims: [Aim; 6],
+) {
+  set_time_limit(120s)
+  var chase = Chase(Level(plans[number]).tunnels)
+  weaken(edit chase, 1, holds * point)
+  while chase.outcome is none and chase.ticks < 1500 and chase.limit() >= 90 * point {
+    expect is_straining(chase) == (chase.tension > chase.limit() - 15 * point)
+    chase.tick(chase.tension < aims[chase.ticks / 170 % 6] * point)
   }
 }

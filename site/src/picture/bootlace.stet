@@ -4,7 +4,7 @@ import ../geometry/vector { Vector, xy }
 import ../levels/level { Level, pixels }
 import ../rules/chase { Chase }
 import ../rules/lace { Stretch, holds_when_new }
-import ../rules/outlook { advice, is_straining, stretch_at_risk }
+import ../rules/outlook { advice, is_straining }
 import ./pen { Pen, disc, label, line, scatter }
 import ./strands { Piece, lay_out, to_hands }
 
@@ -50,12 +50,13 @@ pub fn draw(pen: Pen, level: Level, chase: Chase, piece: Piece) {
   }
 
   strands = lay_out(level, chase, piece)
+  halo = glow(chase)
   for strand in strands {
     if strand.is_at_entrance and piece.hands is some(hands) {
       draw_to_hands(pen, color_of(chase, strand.stretch), to_hands(level, hands, piece.slackness))
     }
 
-    if piece.slackness == 0.0 { line(pen, glow(chase), 10.0, strand.points) }
+    if piece.slackness == 0.0 { line(pen, halo, 10.0, strand.points) }
     draw_stretch(pen, chase, strand.stretch, strand.points)
   }
 
@@ -99,7 +100,7 @@ pub fn draw_warning(pen: Pen, level: Level, chase: Chase, piece: Piece) {
 
   claim before label(_, _, _, center, _) { disc(center: center, radius: ring_radius) called }
 
-  stretch = stretch_at_risk(chase) else return
+  :let_go(stretch) | :weak_stretch_next(stretch) = advice(chase) else return
   strands = lay_out(level, chase, piece)
   center = strands.first_where(strand => strand.stretch == stretch)?.middle() else level.entrance()
   disc(pen, "#ff4a35", center, ring_radius)

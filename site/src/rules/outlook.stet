@@ -4,7 +4,15 @@ import ./chase { Chase, head_start }
 import ./fork { Urge, choose, tight_from, way_for }
 import ./lace { Stretch, is_out, lace_length, stretch_count, stretch_length }
 
+// A warning always comes with this much to spare, and never with more than `earliest_call`.
 const close_call = 15 * point
+const earliest_call = 35 * point
+
+// A player takes 0.3 s to let go, and a warning may wait a thirtieth of a second for its frame.
+const reaction_ticks = 34
+
+// A marmot takes less lace than this before a late answer has eased the tension again.
+const reaction_run = 50 * pixel
 
 pub type Advice =
   | let_go(Stretch)
@@ -34,12 +42,37 @@ pub fn last_without_choice(chase: Chase) -> Tunnel {
 
 // The stretch that the player has to let go for. A lace takes a while to go slack, so that counts
 // the next one to leave the reel, unless the marmot is resting and can't take it out.
-pub fn stretch_at_risk(chase: Chase) -> Stretch? {
+fn stretch_at_risk(chase: Chase) -> Stretch? {
   if chase.tension == 0 { return none }
-  if chase.tension > chase.limit() - close_call { return chase.weakest() }
-  if chase.marmot.mood == :resting { return none }
+  if spare(chase, chase.weakest()) < close_call { return chase.weakest() }
   next = chase.lace.weakest(chase.trail.length + stretch_length)
-  if chase.tension > chase.lace.holds(next) - close_call { next } else { none }
+  if chase.marmot.mood != :resting and spare(chase, next) < close_call { return next }
+
+  // The tension rises fastest while it's low, so a worn stretch can need more notice than that.
+  if spare(chase, next) > earliest_call { return none }
+  stretch = try overloaded_by_holding_on(chase)
+  if spare(chase, stretch) <= earliest_call { stretch } else { none }
+}
+
+fn spare(chase: Chase, stretch: Stretch) -> Int { chase.lace.holds(stretch) - chase.tension }
+
+// The stretch that couldn't take it if the player held on for as long as it takes to react. There's
+// no chance in a chase, so this finds out by playing it. A player who eases off a little has more
+// lace out than one who doesn't, so this counts all that could be out by then.
+fn overloaded_by_holding_on(chase: Chase) -> Stretch? {
+  claim if result is some(stretch) {
+    is_out(stretch, chase.trail.length) or is_next_off_the_reel(chase, stretch)
+  }
+
+  reach = chase.trail.length + (if chase.marmot.mood == :resting { 0 } else { reaction_run })
+  var later = copy chase
+  for _ in 0..reaction_ticks {
+    later.tick(true)
+    weakest = later.lace.weakest(reach)
+    if spare(later, weakest) < 0 { return weakest }
+  }
+
+  none
 }
 
 pub fn is_straining(chase: Chase) -> Bool { stretch_at_risk(chase) is not none }
@@ -53,20 +86,22 @@ fn is_stuck(chase: Chase) -> Bool {
 
 // The one thing that the player most needs to know.
 pub fn advice(chase: Chase) -> Advice {
-  // Nothing crowds out the warning that a stretch is within 15 points of snapping, and it's never a
-  // false alarm.
-  claim (result is :let_go(_)) == (chase.tension > 0 and chase.tension > chase.limit() - 15 * point)
-  claim if result is :let_go(stretch) {
-    is_out(stretch, chase.trail.length) and chase.lace.holds(stretch) == chase.limit()
+  // Nothing crowds out the warning that a stretch is within 15 points of snapping.
+  claim if chase.tension > 0 and chase.tension > chase.limit() - 15 * point {
+    result is :let_go(stretch) and chase.lace.holds(stretch) == chase.limit()
   }
 
-  // Failing that, it warns just when the same goes for the next stretch on the reel, and the marmot
-  // is up. The gauge, the creak and the glow sound the alarm along with either warning.
-  claim if result is :weak_stretch_next(stretch) { is_coming_out_weak(chase, stretch) }
+  // It warns just when a stretch calls for that, and names such a stretch.
   claim every stretch in 1..=stretch_count {
-    if is_coming_out_weak(chase, stretch) { result.is_warning() }
+    if calls_for_a_warning(chase, stretch) { result.is_warning() }
   }
 
+  claim if result is :let_go(stretch) | :weak_stretch_next(stretch) {
+    calls_for_a_warning(chase, stretch)
+      and is_out(stretch, chase.trail.length) == (result is :let_go(_))
+  }
+
+  // The gauge, the creak and the glow sound the alarm along with either warning.
   claim is_straining(chase) == result.is_warning()
 
   // What it foretells at a fork is what the marmot would do there now.
@@ -111,11 +146,20 @@ pub fn advice(chase: Chase) -> Advice {
   }
 }
 
-spec fn is_coming_out_weak(chase: Chase, stretch: Stretch) -> Bool {
+spec fn is_next_off_the_reel(chase: Chase, stretch: Stretch) -> Bool {
   not is_out(stretch, chase.trail.length)
     and is_out(stretch, chase.trail.length + 100 * pixel)
     and chase.marmot.mood != :resting
-    and chase.tension > max(chase.lace.holds(stretch) - 15 * point, 0)
+}
+
+// A stretch calls for a warning within 15 points of snapping, and within 35 if any later would be
+// too late for a slow player.
+spec fn calls_for_a_warning(chase: Chase, stretch: Stretch) -> Bool {
+  to_spare = chase.lace.holds(stretch) - chase.tension
+  chase.tension > 0
+    and (is_out(stretch, chase.trail.length) or is_next_off_the_reel(chase, stretch))
+    and (to_spare < 15 * point
+      or (to_spare <= 35 * point and overloaded_by_holding_on(chase) == some(stretch)))
 }
 
 // No snap comes out of the blue. Whichever stretch goes, the advice was already a warning, unless
