@@ -133,6 +133,26 @@ test "each sign lights up in its turn, and is as long as its own words" {
   expect tight + 20 < fresh and fresh + 6 < winded
 }
 
+// The pixels in three cuts through a sign's words.
+fn lettering(tab: BrowserTab, center: Vector) -> List<TestColor> {
+  [-4.0, 0.0, 4.0].flat_map(down => {
+    List.filled_by(41, i => color_of(tab, center + xy(2.0 * F64(i) - 40.0, down)))
+  })
+}
+
+test "a sign reads the same when the lace has come round the Roundabout and runs through it" {
+  set_time_limit(120s)
+  (tab, level) = (open_burrow(5), Level(plans[5]))
+  var chase = Chase(level.tunnels)
+  sign = signs_ahead(level, chase)[1]
+  clear = lettering(tab, sign.center)
+  expect sign.words == "slack, fresh" and clear.has(blue) and clear.any(it => it.b < 0x40)
+
+  play(tab, edit chase, 23s, false)
+  expect in_view(level, chase).any(it => it.stretch == 8 and gap(sign.center, it.points) < 10.0)
+  expect lettering(tab, sign.center) == clear
+}
+
 // The map is 140 pixels wide, at the top right of a screen that's 360 wide.
 fn is_laced_on_map(tab: BrowserTab, place: Vector) -> Bool {
   is_pale(tab, xy(212.0, 62.0) + (place - xy(0.0, 90.0)) * (140.0 / 1280.0))
