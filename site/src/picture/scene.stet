@@ -12,6 +12,7 @@ import ./hiker
 import ./inset
 import ./landscape
 import ./pen { Pen, label }
+import ./signposts { signs_ahead }
 import ./signs
 import ./strands
 import ./thief
@@ -68,6 +69,12 @@ fn draw_chase(pen: Pen, level: Level, chase: Chase, seconds: F64) {
     if advice(chase) is :let_go(stretch) | :weak_stretch_next(stretch) {
       label(words: "{stretch}") called
     }
+  }
+
+  // Every sign's words are written after the lace and its tags are drawn.
+  spec posted = signs_ahead(level, chase)
+  claim after bootlace.draw(_, _, _, _) returned _ {
+    every sign in posted { label(words: sign.words, center: sign.center) called }
   }
 
   pose = hiker.reeling(chase)
