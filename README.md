@@ -83,7 +83,8 @@ that return, and don't rule out a panic.
 
 - **No sign lies.** Whenever a sign's words are true at its fork, the marmot takes the way that the
   sign is for. A sign is lit just while its words are true, and the arrows only go down its way.
-  Finding the next fork, and hanging each sign in its way, are only tested.
+  Its words are written on top of the lace and its tags. Finding the next fork, and hanging each
+  sign in its way, are only tested.
 - **The lace is painted as it's laid out.** Each stretch is drawn through all of its points, in the
   color for its own wear, and each tag has its own stretch's number. Laying those points and tags
   along the tunnels is only tested. A stretch that the advice warns of has its number ringed, on top
@@ -100,7 +101,7 @@ that return, and don't rule out a panic.
   go, is only tested.
 
 The proofs about painting stop at the calls to picture/pen.stet. They don't cover which chase the
-page passes in, what the pen does, or what's painted over it. Those about the advice stop short of
+page passes in, what the pen does, or what else is painted over it. Those about the advice stop short of
 its wording. They all assume that Stet's pages behave as its experimental model says.
 
 ### Only tested
@@ -110,7 +111,8 @@ its wording. They all assume that Stet's pages behave as its experimental model 
   lace that holds 90 or more got no earlier warning in that play.
 - Where the lace lies. In all seven burrows, each stretch is measured against its own part of the
   route: within 2.5 pixels of the middle when it's tight, and between the walls when it's slack.
-- The signs at every fork of every burrow, against a table that was written by hand.
+- The signs at every fork of every burrow, against a table that was written by hand. That no tunnel
+  takes the lace over the words DEN or EXIT.
 - The canvas, by reading its pixels: the lace and the signs in one burrow each, the small map, and
   every burrow's rocks, dens and exits. No test reads a word there. They tell the signs apart by
   their lengths, and the tags by where two digits begin.

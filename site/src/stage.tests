@@ -40,11 +40,20 @@ fn in_view(level: Level, chase: Chase) -> List<Strand> {
   lay_out(level, chase, whole(chase, Vector {})).filter(strand => strand.stretch > 1)
 }
 
+// A sign is 21 pixels high, and about 110 wide at most.
+fn is_behind_a_sign(level: Level, chase: Chase, place: Vector) -> Bool {
+  signs_ahead(level, chase).any(sign => {
+    (place.x - sign.center.x).abs() < 55.0 and (place.y - sign.center.y).abs() < 11.5
+  })
+}
+
 fn check_lace(tab: BrowserTab, level: Level, chase: Chase) {
   strands = in_view(level, chase)
   var short_cuts = 0
   for strand in strands {
-    for i in [3, 6, 14, 17] { expect is_pale(tab, strand.points[i]) }
+    for i in [3, 6, 14, 17] {
+      expect is_pale(tab, strand.points[i]) or is_behind_a_sign(level, chase, strand.points[i])
+    }
 
     // Nothing is drawn straight from one end of a stretch to the other, where that would show.
     middle = strand.points[0].toward(strand.points[20], 0.5)

@@ -79,9 +79,10 @@ fn draw_chase(pen: Pen, level: Level, chase: Chase, seconds: F64) {
 
   pose = hiker.reeling(chase)
   lace = strands.whole(chase, hiker.stand(level) + pose.hands)
-  signs.draw(pen, level, chase, seconds)
+  signs.draw_arrows(pen, level, chase, seconds)
   bootlace.draw(pen, level, chase, lace)
   bootlace.draw_rubbing(pen, level, chase, seconds)
+  signs.draw(pen, level, chase)
   thief.draw_running(pen, level, chase, seconds)
   hiker.draw(pen, level, chase, pose)
   bootlace.draw_warning(pen, level, chase, lace)

@@ -14,7 +14,7 @@ table color_of(urge: Urge) -> Str {
   :climb => "#8fe08a"
 }
 
-pub fn draw(pen: Pen, level: Level, chase: Chase, seconds: F64) {
+pub fn draw(pen: Pen, level: Level, chase: Chase) {
   // Each sign's words are written in its own place, and no others are.
   spec posted = signs_ahead(level, chase)
   claim every sign in posted { label(words: sign.words, center: sign.center) called }
@@ -22,20 +22,22 @@ pub fn draw(pen: Pen, level: Level, chase: Chase, seconds: F64) {
     any sign in posted { words == sign.words and identical(center, sign.center) }
   }
 
+  for sign in signs_ahead(level, chase) { draw_sign(pen, sign) }
+}
+
+pub fn draw_arrows(pen: Pen, level: Level, chase: Chase, seconds: F64) {
   // The arrows go down the lit sign's way, and no other.
+  spec posted = signs_ahead(level, chase)
   claim if any sign in posted { sign.is_lit } { arrows called }
   claim before arrows(_, curve, _, _) {
     any sign in posted { sign.is_lit and identical(curve, level.curves[sign.way.id]) }
   }
 
-  signs = signs_ahead(level, chase)
-  for sign in signs {
+  for sign in signs_ahead(level, chase) {
     if sign.is_lit {
       arrows(pen, level.curves[sign.way.id], color_of(sign.urge), seconds)
     }
   }
-
-  for sign in signs { draw_sign(pen, sign) }
 }
 
 // Arrows stream from the fork down the way that the marmot would take now.
