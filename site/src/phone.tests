@@ -1,0 +1,100 @@
+// What a player can see on a small screen.
+import test_tabs { BoundingBox, BrowserTab, TestColor, css, wait }
+import ./geometry/vector { Vector, xy }
+import ./levels/level { Level }
+import ./levels/plans { plans }
+import ./playing { color, open_game, text }
+
+with test_tabs
+
+fn open_phone(width: Int, height: Int, number: Int) -> BrowserTab {
+  tab = open_game()
+  tab.resize(width, height)
+  tab.click("Burrow {number + 1}: {plans[number].name}")
+  wait(200ms)
+  tab
+}
+
+fn is_inside(inner: BoundingBox, outer: BoundingBox) -> Bool {
+  outer.x <= inner.x
+    and outer.y <= inner.y
+    and inner.x + inner.width <= outer.x + outer.width
+    and inner.y + inner.height <= outer.y + outer.height
+}
+
+fn check_dashboard(tab: BrowserTab, width: Int, height: Int) {
+  screen = BoundingBox { x: 0.0, y: 0.0, width: F64(width), height: F64(height) }
+  expect tab.bounding_boxes(css(".lace li")).size == 24
+  for box in tab.bounding_boxes(css(".gauge p > *, .bar, .lace li, .reel button, .clock")) {
+    expect is_inside(box, screen)
+  }
+
+  expect not tab.overflows_horizontally(css("html, header, footer, .gauge p"))
+}
+
+// Uses the one press that it may take, and then looks for the whole burrow, fitted to the picture.
+fn check_burrow(tab: BrowserTab, level: Level) {
+  if tab.is_visible("See burrow") { tab.click("See burrow") }
+  wait(200ms)
+
+  canvas = tab.bounding_box(css("canvas"))
+  scale = min(canvas.width / 1280.0, canvas.height / 640.0)
+  corner = xy((canvas.width - 1280.0 * scale) * 0.5, (canvas.height - 640.0 * scale) * 0.7)
+
+  // There's only sky in the world's top 90 pixels.
+  burrow = BoundingBox {
+    x: canvas.x + corner.x,
+    y: canvas.y + corner.y + 90.0 * scale,
+    width: 1280.0 * scale,
+    height: 550.0 * scale,
+  }
+
+  for cover in tab.bounding_boxes(css(".stage > :not(.scene)")) {
+    expect not cover.overlaps(burrow)
+  }
+
+  expect shows(tab, corner + (level.entrance() + xy(-17.0, 0.0)) * scale, it => it.r < 0x60)
+  for tunnel in level.tunnels {
+    end = level.curves[tunnel.id].end()
+    if tunnel.ending == :den {
+      expect shows(
+        tab,
+        corner + (end + xy(-20.0, -52.0)) * scale,
+        it => it.r > 0xa8 and it.g < 0x50,
+      )
+    }
+
+    if tunnel.ending == :exit {
+      board = end + xy(if end.x > 1180.0 { -87.0 } else { 37.0 }, -42.0)
+      expect shows(tab, corner + board * scale, it => it.r < 0x30 and it.g > 0x70)
+    }
+  }
+}
+
+// Whether there's such a color within a pixel of a place on the canvas.
+fn shows(tab: BrowserTab, place: Vector, is_right: fn(TestColor) -> Bool) -> Bool {
+  [0.0, -1.0, 1.0].any(down => {
+    [0.0, -1.0, 1.0].any(across => is_right(color(tab, place.x + across, place.y + down)))
+  })
+}
+
+test "at 640 by 360, all of The Old Warren can be seen before the chase and in a pause" {
+  (tab, level) = (open_phone(640, 360, 6), Level(plans[6]))
+  check_burrow(tab, level)
+  wait(1s)
+  expect text(tab, ".clock") == "0.0 s"
+
+  tab.press("space")
+  wait(2s)
+  tab.click("Pause")
+  clock = text(tab, ".clock")
+  check_burrow(tab, level)
+  wait(1s)
+  expect clock == "2.0 s" and text(tab, ".clock") == clock
+}
+
+test "at 320 by 568, the limit, every stretch and all of the button are on the screen" {
+  tab = open_phone(320, 568, 0)
+  expect text(tab, ".tension small") == "limit 100"
+  check_dashboard(tab, 320, 568)
+}
