@@ -98,3 +98,39 @@ test "at 320 by 568, the limit, every stretch and all of the button are on the s
   expect text(tab, ".tension small") == "limit 100"
   check_dashboard(tab, 320, 568)
 }
+
+const phones = [(640, 360), (667, 375), (844, 390), (320, 568), (390, 800)]
+
+test "on each phone, every burrow can be seen whole before the chase and in a pause" {
+  set_time_limit(120s)
+  (width, height) = phones[each(0..phones.size)]
+  tab = open_phone(width, height, 0)
+  for number, plan in plans {
+    tab.click("Burrow {number + 1}: {plan.name}")
+    for clock in ["0.0 s", "0.5 s"] {
+      expect is_inside(tab.bounding_box(css(".notice")), tab.bounding_box(css("canvas")))
+      check_dashboard(tab, width, height)
+      check_burrow(tab, Level(plan))
+      expect text(tab, ".clock") == clock
+      tab.press("space")
+      wait(600ms)
+      tab.press("p")
+    }
+  }
+}
+
+test "the dashboard fits a phone of any size either way up, even while its figures are longest" {
+  set_time_limit(120s)
+  tab = open_game()
+  tab.key_down("space")
+  wait(each(0ms, 2300ms))
+  tab.press("p")
+  for short in [320, 344, 360, 375, 390, 412, 430, 480] {
+    for long in [568, 640, 641, 667, 720, 721, 844, 932] {
+      for (width, height) in [(short, long), (long, short)] {
+        tab.resize(width, height)
+        check_dashboard(tab, width, height)
+      }
+    }
+  }
+}
