@@ -23,7 +23,7 @@ body { background: var(--soil) }
 
 .game {
   display: grid;
-  grid-template: auto minmax(180px, 1fr) auto / minmax(0, 1fr);
+  grid-template: auto minmax(160px, 1fr) auto / minmax(0, 1fr);
   height: 100dvh;
   background: var(--soil);
   color: var(--cream);

@@ -95,6 +95,20 @@ li.on-rock::after {
   li span { font-size: 0.55rem }
 }
 
+@media (max-width: 359px) {
+  .dashboard { column-gap: 8px }
+  .strength { width: 126px }
+  .gauge p { font-size: 0.72rem }
+  ol { gap: 1px }
+  li span { font-size: 0.5rem; letter-spacing: -0.04em }
+}
+
+/* On its side, a small phone has no height to spare for the button's own row. */
+@media (min-width: 560px) and (max-width: 640px) and (max-height: 480px) {
+  .dashboard { grid-template-columns: auto 1fr auto }
+  .reel { grid-column: auto; order: 0; margin-top: 0 }
+}
+
 @media (max-height: 480px) {
   .dashboard { height: auto; row-gap: 5px; padding-block: 4px 11px }
   .gauge p { margin-bottom: 1px }

@@ -3,7 +3,7 @@ import test_tabs { BoundingBox, BrowserTab, TestColor, css, wait }
 import ./geometry/vector { Vector, xy }
 import ./levels/level { Level }
 import ./levels/plans { plans }
-import ./playing { color, open_game, text }
+import ./playing { color, hold_space, open_game, text }
 
 with test_tabs
 
@@ -119,18 +119,27 @@ test "on each phone, every burrow can be seen whole before the chase and in a pa
   }
 }
 
-test "the dashboard fits a phone of any size either way up, even while its figures are longest" {
+// These are on both sides of each width at which the styles change.
+const shapes = [
+  (320, 560), (344, 568), (359, 640), (360, 641), (375, 667), (412, 720), (480, 721), (430, 932),
+]
+
+test "the dashboard fits any phone either way up, whether the marmot is fresh or winded" {
   set_time_limit(120s)
-  tab = open_game()
-  tab.key_down("space")
-  wait(each(0ms, 2300ms))
-  tab.press("p")
-  for short in [320, 344, 360, 375, 390, 412, 430, 480] {
-    for long in [568, 640, 641, 667, 720, 721, 844, 932] {
-      for (width, height) in [(short, long), (long, short)] {
-        tab.resize(width, height)
-        check_dashboard(tab, width, height)
-      }
+  tab = open_phone(400, 500, 1)
+  if each(false, true) {
+    while text(tab, ".strength em") != "winded" {
+      hold_space(tab, 600ms)
+      wait(400ms)
+    }
+
+    tab.press("p")
+  }
+
+  for (short, long) in shapes {
+    for (width, height) in [(short, long), (long, short)] {
+      tab.resize(width, height)
+      check_dashboard(tab, width, height)
     }
   }
 }

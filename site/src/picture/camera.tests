@@ -13,7 +13,7 @@ test "a small window follows the marmot as far as the world's edges" {
 }
 
 type Width = Int where 200 <= it <= 4000
-type Height = Int where 180 <= it <= 2200
+type Height = Int where 160 <= it <= 2200
 
 test "a picture of any size either shows all of the world or calls for the map" (
   width: Width,

@@ -2,7 +2,7 @@ import ../levels/level { Plan }
 import ../levels/plans { plans }
 
 type Width = Int where 320 <= it <= 1400
-type Height = Int where 180 <= it <= 800
+type Height = Int where 160 <= it <= 800
 
 // A place where the boot can be, and the signs that are up while it's there.
 data Stop { boot: Vector, signs: List<Sign> }
