@@ -118,7 +118,9 @@ its wording. They all assume that Stet's pages behave as its experimental model 
   their lengths, and the tags by where two digits begin.
 - Every burrow can be won, and with three stars, by a stand-in player that decides four to ten times
   a second. None is won by doing nothing, or by holding on.
-- The gauges, the cards, the help, the controls, the clock, the saved stars and the layout on a phone.
+- The gauges, the cards, the help, the controls, the clock and the saved stars.
+- That the dashboard fits phones from 320 by 560 up, either way round. On six of them, that one press
+  shows all of every burrow, with nothing over it and the clock stopped.
 - That a picture that's too small for the burrow has a map, which moves aside for the boot and the
   signs near it. In a tiny window it's left out while there's no room for it.
 - Which sounds are called for.

@@ -19,9 +19,9 @@ view Page() {
     <div class="stage">
       <Grippable class="scene"><Stage/></Grippable>
       match game.phase {
-        :ready => <cards.Briefing/>
+        :ready => <cards.Foldable><cards.Briefing/></cards.Foldable>
         :playing => <Coach/>
-        :paused => <cards.Paused/>
+        :paused => <cards.Foldable><cards.Paused/></cards.Foldable>
         :finale => {}
         :over => if game.chase.outcome is some(outcome) { <cards.Result outcome={outcome}/> }
       }

@@ -21,6 +21,28 @@ p { margin: 0; font-size: 0.95rem; line-height: 1.35 }
 .buttons { display: grid; grid-area: 1 / 2 / span 3; gap: 8px; min-width: 124px }
 .buttons .primary { height: 44px; font-size: 1rem; font-weight: 700 }
 
+/* A large window has room for the card in its sky, and doesn't need this. */
+.fold {
+  position: absolute;
+  top: 4px;
+  right: 6px;
+  z-index: 1;
+  display: none;
+  width: 100px;
+  height: 32px;
+  min-height: 0;
+  padding: 0;
+  background: var(--soil);
+  color: var(--cream);
+  font-size: 0.82rem;
+}
+
+.fold.folded { display: block }
+
+@media (max-width: 900px), (max-height: 760px) {
+  .fold { display: block }
+}
+
 @keyframes arrive { from { opacity: 0 } }
 
 /* On a narrow screen the card would hide the hiker, so it goes at the bottom. */
@@ -34,7 +56,17 @@ p { margin: 0; font-size: 0.95rem; line-height: 1.35 }
   .notice { top: 6px; max-width: 660px; column-gap: 14px; padding: 8px 14px 10px }
 }
 
+@media (min-width: 721px) and (max-width: 900px) {
+  .fold + .notice { right: 112px }
+}
+
 @media (max-width: 720px), (max-height: 760px) {
   h2 { font-size: 1.1rem }
   p { font-size: 0.82rem }
+}
+
+@media (max-width: 720px) and (max-height: 350px) {
+  .notice { bottom: 3px }
+  .buttons { margin-top: 4px }
+  .buttons .primary { height: 32px; min-height: 0 }
 }

@@ -14,6 +14,14 @@ view Card(title: Str, children: view()) {
   </section>
 }
 
+// The button stays where it is, so that a second press can't land on the picture and start the clock.
+pub view Foldable(children: view()) {
+  <button class="fold" class.folded={game.is_card_folded} on.click={game.toggle_card()}>
+    if game.is_card_folded { "Show card" } else { "See burrow" }
+  </button>
+  if not game.is_card_folded { children() }
+}
+
 pub view Briefing() {
   <Card title="{game.number + 1}. {game.level.plan.name}">
     <p>{game.level.plan.hint}</p>

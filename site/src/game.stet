@@ -30,6 +30,9 @@ pub var chase = Chase(@level.tunnels)
 pub var phase = Phase.ready
 var grips = Set<Grip>()
 
+// Before a chase and in a pause, the card can be folded away to show the whole burrow.
+pub var is_card_folded = false
+
 pub live is_reeling = @phase == :playing and not @grips.is_empty()
 
 pub fn best_in(plan: Plan) -> Best? { @records.value.burrows.get(plan.name) }
@@ -40,12 +43,16 @@ pub fn open(burrow: Int) {
   @level = Level(plans[burrow])
   @chase = Chase(@level.tunnels)
   @phase = :ready
+  @is_card_folded = false
 }
+
+pub fn toggle_card() { @is_card_folded = not @is_card_folded }
 
 // Starts the chase, or carries on with it.
 pub fn begin() {
   sound.wake()
   if @phase is :ready | :paused { @phase = :playing }
+  @is_card_folded = false
 }
 
 pub fn pause() {

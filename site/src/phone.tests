@@ -99,15 +99,15 @@ test "at 320 by 568, the limit, every stretch and all of the button are on the s
   check_dashboard(tab, 320, 568)
 }
 
-const phones = [(640, 360), (667, 375), (844, 390), (320, 568), (390, 800)]
+const phones = [(568, 320), (640, 360), (667, 375), (844, 390), (320, 568), (390, 800)]
 
 test "on each phone, every burrow can be seen whole before the chase and in a pause" {
-  set_time_limit(120s)
+  set_time_limit(300s)
   (width, height) = phones[each(0..phones.size)]
   tab = open_phone(width, height, 0)
   for number, plan in plans {
     tab.click("Burrow {number + 1}: {plan.name}")
-    for clock in ["0.0 s", "0.5 s"] {
+    for clock in ["0.0 s", "0.6 s"] {
       expect is_inside(tab.bounding_box(css(".notice")), tab.bounding_box(css("canvas")))
       check_dashboard(tab, width, height)
       check_burrow(tab, Level(plan))
@@ -142,4 +142,30 @@ test "the dashboard fits any phone either way up, whether the marmot is fresh or
       check_dashboard(tab, width, height)
     }
   }
+}
+
+test "a second press in the same place brings the card back, and doesn't start the clock" {
+  tab = open_phone(640, 360, 6)
+  tab.double_click("See burrow")
+  wait(500ms)
+  expect text(tab, "h2") == "7. The Old Warren" and text(tab, ".clock") == "0.0 s"
+}
+
+test "a folded card comes back for the next burrow or pause, or on request in a larger window" {
+  tab = open_phone(390, 800, 6)
+  tab.click("See burrow")
+  expect tab.count(css(".notice")) == 0
+  tab.click("Burrow 2: Short of Breath")
+  expect text(tab, "h2") == "2. Short of Breath"
+
+  tab.click("See burrow")
+  hold_space(tab, 500ms)
+  expect not tab.is_visible("Show card")
+  tab.press("p")
+  expect text(tab, "h2") == "Paused"
+
+  tab.click("See burrow")
+  tab.resize(1280, 810)
+  tab.click("Show card")
+  expect text(tab, "h2") == "Paused" and not tab.is_visible("See burrow")
 }

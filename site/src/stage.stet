@@ -34,7 +34,7 @@ fn fitted(canvas: HTMLCanvasElement, level: Level, take current: Backdrop?) -> B
   (width, height) = (F64(canvas.client_width), F64(canvas.client_height))
   if width == 0.0 or height == 0.0 { return none }
   sharpness = min(window.device_pixel_ratio, 2.0)
-  camera = Camera(width, height)
+  camera = if game.is_card_folded { Camera.whole(width, height) } else { Camera(width, height) }
   density = camera.scale * sharpness
   if current is some(it)
       and (it.name, it.camera, it.density) == (level.plan.name, camera, density) {

@@ -10,13 +10,15 @@ const smallest_scale = 0.6
 pub data Camera { size: Vector, scale: F64 }
 
 pub fn Camera.new(width: F64, height: F64) -> Camera {
-  fit = min(width / world_width, height / world_height)
-  scale = if fit >= smallest_scale {
-    fit
-  } else {
-    (height / world_height).clamp(smallest_scale, 0.8)
-  }
+  whole = Camera.whole(width, height)
+  if whole.scale >= smallest_scale { return whole }
+  scale = (height / world_height).clamp(smallest_scale, 0.8)
+  Camera { size: xy(width, height) / scale, scale }
+}
 
+// Shows all of the world, however small that makes it.
+pub fn Camera.whole(width: F64, height: F64) -> Camera {
+  scale = min(width / world_width, height / world_height)
   Camera { size: xy(width, height) / scale, scale }
 }
 

@@ -25,3 +25,11 @@ test "a picture of any size either shows all of the world or calls for the map" 
   shows_all = near.x <= 0.0 and near.y <= 0.0 and far.x >= 1279.0 and far.y >= 639.0
   expect camera.is_cropped() != shows_all
 }
+
+test "a picture of any size can show all of the world" (width: Width, height: Height) {
+  camera = Camera.whole(F64(width), F64(height))
+  near = camera.corner_for(xy(each(0.0, 1280.0), each(0.0, 640.0)))
+  far = near + xy(F64(width), F64(height)) / camera.scale
+  expect near.x < 1.0 and near.y < 1.0 and far.x > 1279.0 and far.y > 639.0
+  expect not camera.is_cropped()
+}
