@@ -1,7 +1,8 @@
 # Reeling In the Marmot
 
 A marmot has dragged your boot underground, and you still have the lace. Play it like a fish through
-seven burrows, and steer it out of an exit before it gets to a den, snaps the lace or takes it all.
+seven burrows, and steer it out of an exit before it gets to a den, snaps the lace, takes it all
+or gets stuck.
 
 It's a one-button game on a 2D canvas, written in Stet. Stet's pages are experimental, and this one
 has only been tried in Chromium.
@@ -76,6 +77,10 @@ that return, and don't rule out a panic.
 - **A chase ends when it should.** The boot only comes back by an exit, and always does there unless
   the lace snaps. It's only lost to a den in a den, or to an empty reel with all of the lace out, and
   no chase goes on from either. Nothing changes once it's over.
+- **It's only called stuck when it can't be won.** That's at the back of a dead end, when a stretch
+  that's out holds less than 30 and can't move the marmot, and no chase goes on from there. If one
+  did, each tick would snap the lace or leave it stuck. A stretch that's out by a fiftieth of a pixel
+  or less doesn't count, since a jerk can bring it back in. A test shows that no burrow has one.
 - **Stars are earned.** Only a win gets any, with one more for each goal that it meets. Adding a win
   to the records keeps the better stars and the better time, and leaves other burrows alone.
 
@@ -94,8 +99,6 @@ that return, and don't rule out a panic.
   points of what a stretch holds. That counts the lace that's out, and the next stretch on the reel
   unless the marmot is resting. It warns sooner just when its rehearsal of holding on for 0.34 s
   overloads such a stretch, and never with more than 35 points to spare. It names the stretch.
-- **It says when a dead end is hopeless,** which is when the marmot is at the back of one, and the
-  lace holds less than 30 and can't move it. From then on, no pull under the red line ever does.
 - **A warning comes before a snap,** unless the lace had no tension a tick earlier, or the stretch
   lost over 10 points in that tick. The rehearsal itself, and so that a warning comes in time to let
   go, is only tested.

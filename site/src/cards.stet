@@ -14,7 +14,7 @@ view Card(title: Str, children: view()) {
   </section>
 }
 
-// The button stays where it is, so that a second press can't land on the picture and start the clock.
+// The button stays put, so that a second press can't land on the picture and start the clock.
 pub view Foldable(children: view()) {
   <button class="fold" class.folded={game.is_card_folded} on.click={game.toggle_card()}>
     if game.is_card_folded { "Show card" } else { "See burrow" }
@@ -65,6 +65,7 @@ table headline(outcome: Outcome) -> Str {
   :snapped(_)  => "Snap!"
   :reached_den => "Your boot is now a pillow"
   :out_of_lace => "Out of lace"
+  :stuck       => "Stuck for good"
 }
 
 fn story(outcome: Outcome) -> Text {
@@ -76,5 +77,6 @@ fn story(outcome: Outcome) -> Text {
     }
     :reached_den => "The marmot got home. The signs at each fork show what it takes to turn it."
     :out_of_lace => "The last stretch ran off the reel. Try for a shorter way out."
+    :stuck => "The lace is too frayed to haul the marmot out."
   }
 }

@@ -1,5 +1,8 @@
 import test_tabs { becomes_true, css, wait }
+import ./levels/angler
+import ./levels/level { Level }
 import ./playing { color, hold_space, is_occupied, open_game, tension, text, win_first_burrow }
+import ./rules/chase { Chase }
 
 with test_tabs
 
@@ -62,4 +65,54 @@ test "a marmot that's left to go round the Roundabout takes all 24 stretches" {
   tab.click("Start")
   wait(38s)
   expect text(tab, "h2") == "Out of lace" and tab.count(css("li.out")) == 24
+}
+
+fn can_hold_on(take chase: Chase) -> Bool {
+  for _ in 0..10 { chase.tick(true) }
+  chase.tension < chase.limit() - 50
+}
+
+// Sends the marmot into The Sump's dead end, and then hauls it 200 pixels and lets it run back
+// until the lace holds less than 29. Gives how long to hold the reel or leave it, in turn.
+fn turns_that_fray_the_lace() -> List<(Bool, Duration)> {
+  var chase = Chase(Level(plans[3]).tunnels), was_cornered = false
+  var turns: List<(Bool, Duration)> = [(false, 0ms)]
+  while chase.outcome is none and chase.limit() >= 2900 {
+    was_cornered = was_cornered or chase.trail.has_reached(:dead_end)
+    is_reeling = if was_cornered {
+      chase.trail.tip().end() - chase.trail.length < 20_000 and can_hold_on(chase)
+    } else {
+      angler.wants_to_reel(chase, [0, 1, 3])
+    }
+
+    for _ in 0..10 { chase.tick(is_reeling) }
+    if turns[turns.size - 1].0 != is_reeling { turns.push((is_reeling, 0ms)) }
+    turns[turns.size - 1].1 += 100ms
+  }
+
+  turns
+}
+
+test "a lace that's frayed too far in The Sump's dead end loses the chase, and records nothing" {
+  set_time_limit(300s)
+  tab = open_game()
+  tab.resize(400, 500)
+  records = `{"burrows":{"The Sump":{"stars":2,"ticks":9000}}}`
+  tab.store(:local, "records", records)
+  tab.click("Burrow 4: The Sump")
+  tab.click("Start")
+  for (is_reeling, time) in turns_that_fray_the_lace() {
+    if is_reeling { hold_space(tab, time) } else { wait(time) }
+  }
+
+  expect becomes_true(20s, () => tab.is_visible("Stuck for good"))
+  expect text(tab, ".notice p") == "The lace is too frayed to haul the marmot out."
+  clock = text(tab, ".clock")
+  wait(1s)
+  expect text(tab, ".clock") == clock and tab.stored(:local, "records") == records
+  expect tab.attribute("Burrow 4: The Sump", "aria-description") == "2 of 3 stars"
+
+  tab.click("Try again")
+  expect text(tab, "h2") == "4. The Sump" and text(tab, ".clock") == "0.0 s"
+  expect tab.count(css("li[aria-label$='holds 100']")) == 24
 }

@@ -12,7 +12,6 @@ fn words(advice: Advice) -> Text {
   match advice {
     :let_go(stretch) => "Let go! Stretch {stretch} is about to snap."
     :weak_stretch_next(stretch) => "Let go! Stretch {stretch} is weak, and it's next off the reel."
-    :stuck => "The lace is too frayed to haul it out. Start this burrow again."
     :wedged => "The boot won't come out backward. Let the marmot run."
     :reel_nearly_empty => "The reel is nearly empty!"
     :dead_end => "A dead end. Haul it back past the fork, but stay under the red line."
@@ -30,5 +29,5 @@ table tone(advice: Advice) -> Literal {
   :fork(:climb) or :exit              => "climb"
   :let_go(_) or :weak_stretch_next(_) => "alarm"
   :den or :reel_nearly_empty          => "alarm"
-  :stuck or :wedged or :dead_end      => "note"
+  :wedged or :dead_end                => "note"
 }

@@ -31,7 +31,6 @@ test "the advice says whether the marmot is making for a dead end, a den or the 
   expect words(:exit) == "That's the way out. Let it run!"
   expect words(:let_go(17)) == "Let go! Stretch 17 is about to snap."
   expect words(:weak_stretch_next(4)) == "Let go! Stretch 4 is weak, and it's next off the reel."
-  expect words(:stuck).ends_with("Start this burrow again.")
   expect words(:wedged).ends_with("Let the marmot run.")
   expect words(:reel_nearly_empty) == "The reel is nearly empty!"
 }

@@ -12,7 +12,7 @@ pub fn cues_between(before: Chase, after: Chase) -> List<Cue> {
   match after.outcome {
     some(:boot_back) => return [:fanfare]
     some(:snapped(_)) => return [:snap]
-    some(:reached_den | :out_of_lace) => return [:lament]
+    some(:reached_den | :out_of_lace | :stuck) => return [:lament]
     none => {}
   }
 

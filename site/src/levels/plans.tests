@@ -1,5 +1,5 @@
 import ../geometry/vector { xy }
-import ../rules/chase { Chase }
+import ../rules/chase { Chase, weaken }
 import ../rules/fork { Urge, away_from_pull, way_for }
 import ../rules/outlook { advice, is_straining }
 import ./angler { routes }
@@ -59,7 +59,7 @@ test "a player who heeds the warnings can wear a stretch, reel it in and let it 
   expect chase.outcome is none
 }
 
-test "a player who frays the lace too far in a dead end isn't told to keep hauling" {
+test "a player who frays the lace too far in a dead end is stuck for good" {
   var chase = Chase(Level(plans[3]).tunnels)
   while chase.outcome is none and not chase.trail.has_reached(:dead_end) {
     chase.tick(angler.wants_to_reel(chase, [0, 1, 3]))
@@ -72,9 +72,30 @@ test "a player who frays the lace too far in a dead end isn't told to keep hauli
   }
 
   for _ in 0..2000 { chase.tick(false) }
-  expect chase.outcome is none and chase.trail.has_reached(:dead_end)
-  expect chase.limit() < 2900 and chase.marmot.pull() > 3600
-  expect advice(chase) == :stuck
+  expect chase.outcome == some(:stuck) and chase.trail.has_reached(:dead_end)
+  expect chase.limit() < 2900 and plans[3].goals.stars(chase) == 0
+}
+
+test "a lace that holds 30 plays on in that dead end, and the advice is still to haul" {
+  var chase = Chase(Level(plans[3]).tunnels)
+  while not chase.trail.has_reached(:dead_end) {
+    chase.tick(angler.wants_to_reel(chase, [0, 1, 3]))
+  }
+
+  while chase.tension > 0 { chase.tick(false) }
+  weaken(edit chase, 2, each(3000, 3001, 10_000))
+  for _ in 0..6000 { chase.tick(false) }
+  expect chase.outcome is none and advice(chase) == :dead_end
+}
+
+test "no dead end leaves a stretch within a jerk of the reel, where it wouldn't count as stuck" {
+  burrow = Level(plans[each(0..plans.size)]).tunnels
+  var ends: List<(Int, Int)> = [(0, burrow[0].length)]
+  while ends.pop() is some((id, length)) {
+    if burrow[id].ending == :dead_end { expect length % 10_000 is not 1 | 2 }
+    if length > 240_000 { continue }
+    for way in burrow[id].ways_on(burrow) { ends.push((way.id, length + way.length)) }
+  }
 }
 
 test "no burrow is won by leaving the button alone, or by holding it down" {

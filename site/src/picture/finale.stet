@@ -26,6 +26,7 @@ pub fn draw(pen: Pen, level: Level, chase: Chase, outcome: Outcome, elapsed: F64
     :snapped(stretch) => snapped(pen, level, chase, stretch, elapsed)
     :reached_den => reached_den(pen, level, chase, elapsed)
     :out_of_lace => out_of_lace(pen, level, chase, elapsed)
+    :stuck => stuck(pen, level, chase, elapsed)
   }
 }
 
@@ -132,4 +133,11 @@ fn out_of_lace(pen: Pen, level: Level, chase: Chase, elapsed: F64) {
   bootlace.draw(pen, level, chase, Piece { slackness: 1.0 })
   thief.draw_running(pen, level, chase, elapsed)
   hiker.draw(pen, level, chase, hiker.falling(chase, elapsed))
+}
+
+fn stuck(pen: Pen, level: Level, chase: Chase, elapsed: F64) {
+  pose = hiker.falling(chase, elapsed * 0.4)
+  bootlace.draw(pen, level, chase, Piece { slackness: 1.0, hands: hiker.stand(level) + pose.hands })
+  thief.draw_running(pen, level, chase, elapsed)
+  hiker.draw(pen, level, chase, pose)
 }

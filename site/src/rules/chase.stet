@@ -1,6 +1,6 @@
 // One attempt to get the boot back. This ties the other rules together, a tick at a time.
 import ./burrow { Tunnel, pixel, point }
-import ./fork { Urge, choose, urge_from }
+import ./fork { Urge, choose, tight_from, urge_from }
 import ./lace { Lace, Stretch, covers, is_out, lace_length, stretch_count }
 import ./marmot { Marmot, Tension }
 import ./trail { Trail }
@@ -15,7 +15,10 @@ const thrashing = 30
 const lace_weight = 3 * point
 const toughness = 70_000
 
-pub type Outcome = boot_back | snapped(Stretch) | reached_den | out_of_lace
+// The pull that snaps a lace can jerk a cornered marmot back this far in the same tick.
+const last_jerk = 2
+
+pub type Outcome = boot_back | snapped(Stretch) | reached_den | out_of_lace | stuck
 
 pub type Chase {
   pub readonly burrow: List<Tunnel>,
@@ -26,6 +29,7 @@ pub type Chase {
   pub readonly ticks: Int,
   pub readonly outcome: Outcome?,
 }
+  claim @ticks >= 0
   // The lace runs from the entrance, through this burrow's tunnels.
   claim @burrow.size > 0 and @trail.legs[0].tunnel == @burrow[0]
   claim every leg in @trail.legs { @burrow.has(leg.tunnel) }
@@ -51,12 +55,15 @@ pub type Chase {
   }
   claim if @outcome == some(:out_of_lace) { @trail.length >= lace_length }
   // No chase goes on with more lace out than there is, or from an exit or a den.
-  claim if @outcome is none { @trail.length < lace_length }
+  claim if @outcome is none | some(:stuck) { @trail.length < lace_length }
   claim if @outcome is none and @ticks > 0 and @trail.is_at_end() {
     @trail.tip().tunnel.ending is :junction | :dead_end
   }
   // A marmot sits tight at the back of a dead end.
   claim if @ticks > 0 and @trail.has_reached(:dead_end) { @marmot.mood == :resting }
+  // It's only stuck in a hopeless dead end, and no chase goes on from one.
+  claim if @outcome == some(:stuck) { @ticks > 0 and is_hopeless(@trail, @lace, @marmot) }
+  claim if @outcome is none and @ticks > 0 { not is_hopeless(@trail, @lace, @marmot) }
   // A marmot that has come out always gives up the boot, unless the lace snapped as it did.
   claim if @ticks > 0 and @trail.is_at_end() and @trail.tip().tunnel.ending == :exit {
     @outcome is some(:boot_back | :snapped(_))
@@ -184,7 +191,7 @@ pub fn Chase.tick(edit self, is_reeling: Bool) {
 
   @marmot.live(@tension)
   if @trail.has_reached(:dead_end) { @marmot.settle() }
-  @outcome = judge(@trail, @lace, @tension)
+  @outcome = judge(@trail, @lace, @marmot, @tension)
 }
 
 // The boot goes the whole pace, unless it meets an end of its tunnel or wedges by the entrance. The
@@ -244,11 +251,47 @@ pub proof fn wear_rises_with_the_load(
   claim wear_from(further, marmot, tighter) >= wear_from(slide, marmot, tension)
 }
 
-fn judge(trail: Trail, lace: Lace, tension: Tension) -> Outcome? {
+fn judge(trail: Trail, lace: Lace, marmot: Marmot, tension: Tension) -> Outcome? {
   weakest = lace.weakest(trail.length)
   if tension > lace.holds(weakest) { return :snapped(weakest) }
   if trail.has_reached(:exit) { return :boot_back }
   if trail.has_reached(:den) { return :reached_den }
   if trail.length >= lace_length { return :out_of_lace }
+  if is_stuck(trail, lace, marmot) { return :stuck }
   none
+}
+
+// A cornered marmot sits tight, and the lace is too frayed either to move it or to tire it. A
+// stretch that a jerk would bring back onto the reel doesn't count.
+fn is_stuck(trail: Trail, lace: Lace, marmot: Marmot) -> Bool {
+  if not trail.has_reached(:dead_end) { return false }
+  holds = lace.holds(lace.weakest(trail.length - last_jerk))
+  holds < tight_from and holds <= marmot.pull()
+}
+
+// The marmot is at the back of a dead end. Some stretch that's out, by over a fiftieth of a pixel,
+// holds less than 30, and no tension that it holds is more than the marmot's pull.
+spec fn is_hopeless(trail: Trail, lace: Lace, marmot: Marmot) -> Bool {
+  trail.is_at_end()
+    and trail.tip().tunnel.ending == :dead_end
+    and (any stretch in 1..=stretch_count {
+      is_out(stretch, trail.length - 2)
+        and lace.holds(stretch) < 30 * point
+        and lace.holds(stretch) <= marmot.pull()
+    })
+}
+
+// A chase that's called stuck can't be won. If it were played on, then whatever the player did, the
+// next tick would snap the lace or leave it stuck again, and so on for every tick after that.
+pub proof fn stuck_for_good(chase: Chase, is_reeling: Bool) {
+  require chase.outcome == some(:stuck)
+  claim if played_on(chase, is_reeling) is some(next) { next.outcome is some(:stuck | :snapped(_)) }
+}
+
+// Takes a stuck chase as the start of a new one, and plays a tick of that.
+fn played_on(chase: Chase, is_reeling: Bool) -> Chase? {
+  if chase.outcome is not some(:stuck) { return none }
+  var next = Chase { ..chase, ticks: 0, outcome: none }
+  next.tick(is_reeling)
+  next
 }

@@ -112,3 +112,48 @@ test "a second on a rock at a full sprint costs a slack stretch 1 point, and 10 
   expect 100 * wear_from(100, sprinter, 0) == 1 * point
   expect 100 * wear_from(100, sprinter, 50 * point) == 10 * point
 }
+
+// The marmot is at the back of a dead end, 300 pixels in, and the lace is slack.
+fn cornered(strength: Int, beyond: Size = 0) -> Chase {
+  dead_end = tunnel(0, 0, 1, length: 300, ending: :dead_end)
+  var chase = Chase([Tunnel { ..dead_end, length: dead_end.length + beyond }])
+  while not chase.trail.is_at_end() { chase.tick(false) }
+  chase.marmot.strength = strength
+  chase
+}
+
+test "it's stuck once a stretch that's out holds less than 30, and not for one on the reel" {
+  var chase = cornered(100 * point)
+  (stretch, holds, is_over) = each((1, 2999, true), (3, 0, true), (3, 3000, false), (4, 0, false))
+  weaken(edit chase, stretch, holds)
+  chase.tick(false)
+  expect chase.outcome == if is_over { some(:stuck) } else { none }
+}
+
+test "a weak lace plays on while it can move a tired marmot, and is stuck the moment that it can't" {
+  var chase = cornered(0)
+  weaken(edit chase, 2, 25 * point)
+
+  // It pulls 25 at a strength of 30, and gets back 0.07 in each tick.
+  play(edit chase, 428, false)
+  expect chase.outcome is none
+  chase.tick(false)
+  expect chase.outcome == some(:stuck)
+}
+
+test "a snap in the tick that it gets stuck is still a snap" {
+  var chase = cornered(100 * point)
+  weaken(edit chase, 2, 50)
+  chase.tick(true)
+  expect chase.outcome == some(:snapped(2))
+}
+
+test "it isn't stuck for a weak stretch that a jerk brings back onto the reel" {
+  var chase = cornered(100 * point, beyond: 1)
+  while chase.tension < 1990 { chase.tick(true) }
+  chase.marmot.strength = 0
+  weaken(edit chase, 4, chase.tension)
+  expect not is_stuck(chase.trail, chase.lace, chase.marmot)
+  play(edit chase, 100, true)
+  expect chase.outcome is none and chase.trail.length < 29_000
+}

@@ -1,7 +1,7 @@
 // What lies ahead of the marmot, which is what the signs and the advice are about.
 import ./burrow { Tunnel, pixel, point }
 import ./chase { Chase, head_start }
-import ./fork { Urge, choose, tight_from, way_for }
+import ./fork { Urge, choose, way_for }
 import ./lace { Stretch, is_out, lace_length, stretch_count, stretch_length }
 
 // A warning always comes with this much to spare, and never with more than `earliest_call`.
@@ -17,7 +17,6 @@ const reaction_run = 50 * pixel
 pub type Advice =
   | let_go(Stretch)
   | weak_stretch_next(Stretch)
-  | stuck
   | wedged
   | reel_nearly_empty
   | dead_end
@@ -77,13 +76,6 @@ fn overloaded_by_holding_on(chase: Chase) -> Stretch? {
 
 pub fn is_straining(chase: Chase) -> Bool { stretch_at_risk(chase) is not none }
 
-// A cornered marmot sits tight, and the lace is too frayed either to move it or to tire it.
-fn is_stuck(chase: Chase) -> Bool {
-  chase.trail.has_reached(:dead_end)
-    and chase.limit() <= chase.marmot.pull()
-    and chase.limit() < tight_from
-}
-
 // The one thing that the player most needs to know.
 pub fn advice(chase: Chase) -> Advice {
   // Nothing crowds out the warning that a stretch is within 15 points of snapping.
@@ -121,21 +113,11 @@ pub fn advice(chase: Chase) -> Advice {
   claim if result is :wedged { chase.trail.length == 130 * pixel }
   claim if result is :reel_nearly_empty { chase.trail.length > 2200 * pixel }
 
-  // It never asks for a haul from the back of a dead end if the lace can neither move the marmot
-  // nor tire it.
-  claim if result is :dead_end and chase.trail.has_reached(:dead_end) {
-    chase.limit() > chase.marmot.pull() or chase.limit() >= 30 * point
-  }
-
-  // It says that the marmot is stuck instead, unless there's a warning to give.
-  claim (result is :stuck) == (is_stuck(chase) and not result.is_warning())
-
   if stretch_at_risk(chase) is some(stretch) {
     if is_out(stretch, chase.trail.length) { return :let_go(stretch) }
     return :weak_stretch_next(stretch)
   }
 
-  if is_stuck(chase) { return :stuck }
   if chase.trail.length == head_start and chase.marmot.pace(chase.tension) < 0 { return :wedged }
   if chase.trail.length > lace_length - 2 * stretch_length { return :reel_nearly_empty }
   match last_without_choice(chase).ending {
@@ -168,14 +150,6 @@ pub proof fn warns_before_a_snap(chase: Chase, is_reeling: Bool) {
   require chase.outcome is none, chase.tension > 0
   claim if after_tick(chase, is_reeling) is some(next) and next.outcome is some(:snapped(stretch)) {
     advice(chase).is_warning() or next.lace.holds(stretch) < chase.lace.holds(stretch) - 10 * point
-  }
-}
-
-// The advice doesn't give up too soon. Under the red line, a stuck marmot stays stuck.
-pub proof fn stuck_for_good(chase: Chase, is_reeling: Bool) {
-  require chase.outcome is none, chase.ticks > 0, is_stuck(chase)
-  claim if after_tick(chase, is_reeling) is some(next) and next.tension <= chase.limit() {
-    next.trail.length == chase.trail.length and is_stuck(next)
   }
 }
 
