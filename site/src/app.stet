@@ -6,8 +6,11 @@ import ./controls { Grippable }
 import ./dashboard { Dashboard }
 import ./game
 import ./help { Help }
+import ./speaker { Speaker, WebAudio }
 import ./stage { Stage }
 import ./top_bar { TopBar }
+
+with Speaker = WebAudio {}
 
 view Page() {
   <main

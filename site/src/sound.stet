@@ -1,29 +1,21 @@
 // The game's sounds, which are all made from plain tones.
-import browser
 import storage
 import ./cues { Cue }
 import ./rules/burrow { point }
+import ./speaker { Speaker, Tone }
 
 live muted = storage.slot("muted", false)
 pub live is_muted = @muted.value
 
-var audio: AudioContext? = none
-
 pub fn toggle() { @muted.set(not @is_muted) }
 
 // A browser allows sound only after a press, so this is called when a chase begins.
-pub fn wake() {
-  if @audio is none and window.supports("AudioContext") { @audio = AudioContext() }
-}
-
-// A tone slides from one pitch to another as it fades. Its times are in seconds.
-data Tone { wave: OscillatorType, from: F64, to: F64, length: F64, volume: F64, delay: F64 = 0.0 }
+pub fn wake() { Speaker.open() }
 
 // The reel's pitch rises with the tension, so that a player can hear it without looking away.
 pub fn play(cue: Cue, tension: Int) {
   if @is_muted { return }
-  context = @audio else return
-  for tone in tones_of(cue, F64(tension / point)) { sound(context, tone) }
+  for tone in tones_of(cue, F64(tension / point)) { Speaker.play(tone) }
 }
 
 fn tones_of(cue: Cue, tension: F64) -> List<Tone> {
@@ -51,19 +43,4 @@ fn tune(pitches: [F64], beat: F64) -> List<Tone> {
       delay: beat * F64(i),
     }
   })
-}
-
-fn sound(context: AudioContext, tone: Tone) {
-  start = context.current_time + tone.delay
-  end = start + tone.length
-  source = OscillatorNode(context, type: tone.wave)
-  source.frequency.set_value_at_time(tone.from, start)
-  source.frequency.exponential_ramp_to_value_at_time(tone.to, end)
-  volume = GainNode(context)
-  volume.gain.set_value_at_time(tone.volume, start)
-  volume.gain.exponential_ramp_to_value_at_time(0.001, end)
-  source.connect(volume)
-  volume.connect(context.destination)
-  source.start(start)
-  source.stop(end)
 }

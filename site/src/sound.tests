@@ -1,0 +1,21 @@
+import test_tabs { css, wait }
+import ./playing { hold_space, open_game }
+
+// A browser that opens the sound suspended, and refuses so many requests before it resumes.
+shared type FakeSpeaker { refusals: Int, is_open: Bool = false, requests: Int = 0, tones: Int = 0 }
+
+FakeSpeaker is Speaker {
+  fn open(edit self) { @is_open = true }
+  fn is_suspended(self) -> Bool { @is_open and @requests <= @refusals }
+  fn resume(edit self) { @requests += 1 }
+  fn play(edit self, _tone: Tone) { @tones += 1 }
+}
+
+test "a chase is heard, and mute silences it"
+    with test_tabs, Speaker = FakeSpeaker { refusals: -1 } {
+  tab = open_game()
+  mutes = each(false, true)
+  if mutes { tab.press("m") }
+  hold_space(tab, 3s)
+  expect (Speaker.tones == 0) == mutes and Speaker.requests == 0
+}
