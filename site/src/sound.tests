@@ -19,3 +19,13 @@ test "a chase is heard, and mute silences it"
   hold_space(tab, 3s)
   expect (Speaker.tones == 0) == mutes and Speaker.requests == 0
 }
+
+test "sound that's left suspended at the first hold is asked to resume when the player lets go"
+    with test_tabs, Speaker = FakeSpeaker { refusals: 99 } {
+  tab = open_game()
+  tab.finger_down(css("canvas"), 300.0, 500.0)
+  wait(500ms)
+  before = Speaker.requests
+  tab.finger_up()
+  expect Speaker.requests > before
+}
