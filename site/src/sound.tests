@@ -29,3 +29,39 @@ test "sound that's left suspended at the first hold is asked to resume when the 
   tab.finger_up()
   expect Speaker.requests > before
 }
+
+// Checks that one step asks for the sound to resume.
+fn asks(step: fn()) {
+  before = Speaker.resume.calls.size
+  step()
+  expect Speaker.resume.calls.size > before
+}
+
+test "every press and release asks again, whatever it's on"
+    with test_tabs, Speaker = FakeSpeaker { refusals: 99 } {
+  set_time_limit(120s)
+  tab = open_game()
+  tab.click("Start")
+  for key in ["space", "p", "m", "x"] {
+    asks(() => tab.key_down(key))
+    asks(() => tab.key_up(key))
+  }
+
+  for target in ["Resume", css("canvas"), "Hold to reel", "Start again", "How to play", "Got it"] {
+    tab.hover(target)
+    asks(() => tab.pointer_down())
+    asks(() => tab.pointer_up())
+  }
+}
+
+// A suspended browser would keep the tones, and play them all at once when it resumed, muted or
+// not.
+test "nothing is played until the sound has resumed, and then the asking stops"
+    with test_tabs, Speaker = FakeSpeaker { refusals: 3 } {
+  tab = open_game()
+  hold_space(tab, 1s)
+  expect Speaker.tones == 0
+  for _ in 0..3 { tab.press("x") }
+  hold_space(tab, 1s)
+  expect Speaker.tones > 0 and Speaker.requests == 4
+}
