@@ -39,7 +39,7 @@ The chase is lost as soon as the marmot is at the back of a dead end, and the la
 
 On a small screen, the card before a chase or in a pause can be folded away to see the whole burrow.
 The lace and its tags never cover a sign's words. While the browser has the sound suspended, each
-press or release asks it to resume.
+press or release asks it to resume, and nothing is played or saved up.
 
 A win earns a star, with one more for speed and one for sparing the lace. The browser keeps your
 best results.
@@ -126,7 +126,8 @@ its wording. They all assume that Stet's pages behave as its experimental model 
   shows all of every burrow, with nothing over it and the clock stopped.
 - That a picture that's too small for the burrow has a map, which moves aside for the boot and the
   signs near it. In a tiny window it's left out while there's no room for it.
-- Which sounds are called for.
+- Which sounds are called for. With a stand-in for the browser's audio, that mute silences them, and
+  that every press and release asks suspended sound to resume.
 
 Nothing checks the purely decorative drawing, such as the hiker and the flying fluff. Nobody has
 listened to the sounds, and no person has tried the difficulty.
@@ -142,7 +143,8 @@ It's all in site/src.
 | geometry/ | Vectors and curves |
 | picture/ | All that's drawn on the canvas. Start at scene.stet. strands.stet and signposts.stet lay out the lace and the signs without a canvas, so that tests can measure them |
 | game.stet, controls.stet | The page's state, and the keys and pointers that change it |
-| The other files | The views, and the sound |
+| sound.stet, speaker.stet | The sounds, and the port that plays them |
+| The other files | The views |
 
 The page uses Stet's look, icons, dialog, tooltips and shortcuts. Space is handled by hand, since a
 shortcut has no way to be held down. The cards before and after a chase aren't dialogs, because a

@@ -12,9 +12,18 @@ pub fn toggle() { @muted.set(not @is_muted) }
 // A browser allows sound only after a press, so this is called when a chase begins.
 pub fn wake() { Speaker.open() }
 
+// It may leave the sound suspended even so, as when it doesn't count a hold until that's let go.
+task resume_at_each_press {
+  loop {
+    await Window.wait_for(["pointerdown", "pointerup", "touchend", "click", "keydown", "keyup"])
+    if Speaker.is_suspended() { Speaker.resume() }
+  }
+}
+
 // The reel's pitch rises with the tension, so that a player can hear it without looking away.
 pub fn play(cue: Cue, tension: Int) {
-  if @is_muted { return }
+  // A suspended browser would keep the tones, and play them all as it resumed, even after a mute.
+  if @is_muted or Speaker.is_suspended() { return }
   for tone in tones_of(cue, F64(tension / point)) { Speaker.play(tone) }
 }
 

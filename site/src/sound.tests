@@ -54,8 +54,6 @@ test "every press and release asks again, whatever it's on"
   }
 }
 
-// A suspended browser would keep the tones, and play them all at once when it resumed, muted or
-// not.
 test "nothing is played until the sound has resumed, and then the asking stops"
     with test_tabs, Speaker = FakeSpeaker { refusals: 3 } {
   tab = open_game()
