@@ -1,5 +1,5 @@
-import test_tabs { BrowserTab, TestColor, wait }
-import ./playing { color, open_game, text }
+import test_tabs { BrowserTab, TestColor, css, wait }
+import ./playing { color, hold_space, open_game, tension, text }
 
 const blue = TestColor { r: 0x6c, g: 0xc4, b: 0xff, a: 255 }
 const violet = TestColor { r: 0xc9, g: 0xa4, b: 0xff, a: 255 }
@@ -33,4 +33,24 @@ test "the advice says whether the marmot is making for a dead end, a den or the 
   expect words(:weak_stretch_next(4)) == "Let go! Stretch 4 is weak, and it's next off the reel."
   expect words(:wedged).ends_with("Let the marmot run.")
   expect words(:reel_nearly_empty) == "The reel is nearly empty!"
+}
+
+test "a worn lace is warned of with over 15 points to spare, and the gauge turns red with it"
+    with test_tabs {
+  set_time_limit(120s)
+  tab = open_game()
+  tab.resize(400, 500)
+  tab.click("Burrow 5: Flint Gallery")
+
+  // Pumping the reel over the rocks wears the lace.
+  for _ in 0..11 {
+    hold_space(tab, 600ms)
+    wait(600ms)
+  }
+
+  hold_space(tab, 400ms)
+  expect tab.count(css(".straining")) == 0 and not text(tab, ".coach").starts_with("Let go!")
+  hold_space(tab, 100ms)
+  expect tension(tab) == 48 and text(tab, ".tension small") == "limit 65"
+  expect tab.count(css(".straining")) == 1 and text(tab, ".coach").starts_with("Let go!")
 }
