@@ -80,7 +80,8 @@ that return, and don't rule out a panic.
 - **It's only called stuck when it can't be won.** That's at the back of a dead end, when a stretch
   that's out holds less than 30 and can't move the marmot, and no chase goes on from there. If one
   did, each tick would snap the lace or leave it stuck. A stretch that's out by a fiftieth of a pixel
-  or less doesn't count, since a jerk can bring it back in. A test shows that no burrow has one.
+  or less doesn't count, since a jerk can bring it back in. It's tested that no dead end in the seven
+  burrows leaves one there.
 - **Stars are earned.** Only a win gets any, with one more for each goal that it meets. Adding a win
   to the records keeps the better stars and the better time, and leaves other burrows alone.
 
@@ -100,18 +101,18 @@ that return, and don't rule out a panic.
   unless the marmot is resting. It warns sooner just when its rehearsal of holding on for 0.34 s
   overloads such a stretch, and never with more than 35 points to spare. It names the stretch.
 - **A warning comes before a snap,** unless the lace had no tension a tick earlier, or the stretch
-  lost over 10 points in that tick. The rehearsal itself, and so that a warning comes in time to let
-  go, is only tested.
+  lost over 10 points in that tick. That it comes in time to let go is only tested, as is the
+  rehearsal.
 
 The proofs about painting stop at the calls to picture/pen.stet. They don't cover which chase the
-page passes in, what the pen does, or what else is painted over it. Those about the advice stop short of
-its wording. They all assume that Stet's pages behave as its experimental model says.
+page passes in, what the pen does, or what else is painted over it. Those about the advice stop
+short of its wording. They all assume that Stet's pages behave as its experimental model says.
 
 ### Only tested
 
 - That 0.3 s is enough to answer a warning, for a stretch that held 35 or more, with drawn wear and
-  play in the seven burrows. The other 0.04 s allows for a screen that draws 30 frames a second. A
-  lace that holds 90 or more got no earlier warning in that play.
+  play in the seven burrows. The other 0.04 s allows for a screen that draws 30 frames a second, so a
+  slower one can leave less time. Also that a lace that holds 90 or more gets no earlier warning.
 - Where the lace lies. In all seven burrows, each stretch is measured against its own part of the
   route: within 2.5 pixels of the middle when it's tight, and between the walls when it's slack.
 - The signs at every fork of every burrow, against a table that was written by hand. That no tunnel
@@ -149,3 +150,4 @@ It's all in site/src.
 The page uses Stet's look, icons, dialog, tooltips and shortcuts. Space is handled by hand, since a
 shortcut has no way to be held down. The cards before and after a chase aren't dialogs, because a
 dialog is modal, and the player needs to see the burrow and to take hold of the reel behind the card.
+The folded view doesn't use extra/zoomable, since a press on the picture reels in and can't also pan.
