@@ -48,6 +48,34 @@ The brief left some things open, and these are this game's answers. The marmot r
 way only. The boot won't come back out of the entrance. There's no chance in a chase, so the same
 presses give the same result.
 
+## Hikes
+
+A hike is five new burrows in a row, on one lace. **Hike** opens the lowest of the 999 that's
+unfinished, or 1 if none is, and its first card takes any other whole number in that range. Typing
+there never reels or sets off a shortcut. A number always gives the same five burrows.
+
+Each burrow has one exit and at least one den, and its tunnels touch only where they fork or join.
+In the five in turn, any way out passes at least 1, 2, 2, 3 and 3 forks, and 1, 2, 2, 3 and 4 rocks.
+Each hike has a fork that needs a tight lace, one that needs a fresh marmot and one that needs a
+winded one. No burrow is won by doing nothing, or by holding on.
+
+The first chase has a new lace, and each later one has it as the last win left it. Before those, you
+may patch up to three worn stretches, which makes them new. The three most worn start out picked,
+and the lower number wins a tie. The picks are patched as the chase starts, and unused patches aren't
+saved up.
+
+Any loss ends the hike, and **R** goes back to its first card. Opening another burrow, pressing
+**Hike** or reloading abandons it. Hikes earn no stars. For each one, the browser keeps the most
+burrows won, and the best total time of the five chases.
+
+These must always hold:
+
+- Every hike can be finished with the patches as offered, by a player who leaves a quarter of a
+  second between one press or release and the next.
+- Wear stays with its own stretch through a whole hike. Only a patch takes any away: from a picked
+  stretch, between chases, three at most.
+- The seven burrows always start with a new lace, and no hike changes their stars or times.
+
 ## The rules that it keeps
 
 ### Proved of a chase
