@@ -70,17 +70,17 @@ pub type Chase {
   }
 
 // The burrow's first tunnel is its entrance.
-pub fn Chase.new(take burrow: List<Tunnel>) -> Chase {
+pub fn Chase.new(take burrow: List<Tunnel>, take lace: Lace = Lace()) -> Chase {
   require burrow.size > 0
   claim result.burrow == burrow and result.trail.legs.size == 1
   claim result.trail.length == min(head_start, burrow[0].length)
   claim result.outcome is none and result.ticks == 0 and result.tension == 0
   claim result.marmot.strength == 100 * point
-  claim every stretch in 1..=stretch_count { result.lace.wear_on(stretch) == 0 }
+  claim every stretch in 1..=stretch_count { result.lace.wear_on(stretch) == lace.wear_on(stretch) }
 
   var trail = Trail(burrow[0])
   trail.run(head_start)
-  Chase { burrow, trail, lace: Lace(), marmot: Marmot {}, tension: 0, ticks: 0, outcome: none }
+  Chase { burrow, trail, lace, marmot: Marmot {}, tension: 0, ticks: 0, outcome: none }
 }
 
 // Keep this a pattern. In a page, Stet 56 takes `none == some(:boot_back)` to be true.

@@ -63,6 +63,17 @@ pub fn Lace.fray(edit self, rocks: [Int], amount: Int) {
   }
 }
 
+// Makes each of these stretches new.
+pub fn Lace.patch(edit self, stretches: [Stretch]) {
+  claim every stretch in 1..=stretch_count {
+    @wear_on(stretch) == if stretches.has(stretch) { 0 } else { old @wear_on(stretch) }
+  }
+
+  for stretch in 1..=stretch_count {
+    if stretches.has(stretch) { @wear[stretch - 1] = 0 }
+  }
+}
+
 // The stretch that would be the first to go, of those that are off the reel.
 pub fn Lace.weakest(self, length_out: Int) -> Stretch {
   claim is_out(result, length_out)

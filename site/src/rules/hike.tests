@@ -1,0 +1,80 @@
+import ./burrow { point }
+import ./chase { weaken }
+import ./samples { trident, tunnel }
+
+// A win that leaves the first stretches holding this much, in a burrow that has no rocks.
+pub fn win_leaving(holds: [Int], take lace: Lace = Lace()) -> Chase {
+  var chase = Chase([tunnel(0, 0, 1, length: 131, ending: :exit)], lace: lace)
+  for i, left in holds { weaken(edit chase, i + 1, left * point) }
+  while chase.outcome is none { chase.tick(false) }
+  chase
+}
+
+fn after_a_win(holds: [Int]) -> Hike {
+  var hike = Hike(12)
+  hike.add_win(win_leaving(holds))
+  hike
+}
+
+fn next_chase(hike: Hike) -> Chase { Chase(trident(), lace: hike.patched_lace()) }
+
+fn holding(lace: Lace) -> List<Int> { List.filled_by(24, i => lace.holds(i + 1) / point) }
+
+test "the three most worn start out picked, and one can be swapped for another that's worn" {
+  var hike = after_a_win([66, 85, 73, 85, 91])
+  expect hike.picks.sorted() == [1, 2, 3]
+  expect hike.toggle(4) is some(:no_patch_left)
+  expect hike.toggle(2) is none
+  expect hike.toggle(9) is some(:no_wear)
+  expect hike.toggle(5) is none
+
+  chase = next_chase(hike)
+  expect holding(chase.lace) == [100, 85, 100, 85] + List.filled(20, 100)
+  expect (chase.limit(), chase.marmot.strength, chase.tension) == (8500, 10_000, 0)
+}
+
+test "with every pick taken back nothing is patched, and the patches aren't saved up" {
+  var hike = after_a_win([66, 85, 73, 85, 91])
+  for stretch in 1..=3 { expect hike.toggle(stretch) is none }
+  chase = next_chase(hike)
+  expect holding(chase.lace)[..6] == [66, 85, 73, 85, 91, 100] and chase.limit() == 6600
+
+  hike.add_win(win_leaving([], lace: chase.lace))
+  expect hike.picks.sorted() == [1, 2, 3]
+  expect hike.toggle(4) is some(:no_patch_left)
+}
+
+test "a lace with fewer than three worn stretches has just those picked" {
+  expect after_a_win([]).picks.is_empty()
+  expect after_a_win([100, 99, 100, 0]).picks.sorted() == [2, 4]
+}
+
+// With so few values, stretches often tie and picks often repeat.
+type Tens = Int where 7 <= it <= 10
+type Near = Int where 1 <= it <= 7
+
+test "through a whole hike, the lace agrees with a plain list" (
+  turns: [([Tens; 6], List<Near>); 4],
+) {
+  var hike = Hike(1), model = List.filled(24, 100)
+  for (tens, presses) in turns {
+    hike.add_win(win_leaving(tens.map(it => it * 10), lace: hike.patched_lace()))
+    for i, left in tens { model[i] = min(model[i], left * 10) }
+
+    var picked =
+      List.filled_by(24, i => i).filter(i => model[i] < 100).sorted_by(i => (model[i], i))
+    picked.truncate(3)
+    for stretch in presses {
+      _ = hike.toggle(stretch)
+      if picked.has(stretch - 1) {
+        picked.retain(i => i != stretch - 1)
+      } else if picked.size < 3 and model[stretch - 1] < 100 {
+        picked.push(stretch - 1)
+      }
+    }
+
+    expect holding(hike.lace) == model
+    for i in picked { model[i] = 100 }
+    expect holding(next_chase(hike).lace) == model
+  }
+}
