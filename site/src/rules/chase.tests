@@ -16,6 +16,8 @@ pub fn weaken(edit chase: Chase, stretch: Stretch, holds: Int) {
   chase.lace.fray([(stretch - 1) * 100 * pixel], max(chase.lace.holds(stretch) - holds, 0))
 }
 
+pub fn set_clock(edit chase: Chase, ticks: Int) { chase.ticks = ticks }
+
 fn route(chase: Chase) -> List<Int> { chase.trail.legs.map(leg => leg.tunnel.id) }
 
 test "left alone, it dives to its den" {

@@ -1,0 +1,44 @@
+// The player's best results in the hikes.
+import json { Json }
+import ./hike { Hike, HikeNumber, Wins, hike_count }
+
+// The most burrows won, and the best total time once the hike has been finished.
+pub data Entry { wins: Wins = 0, ticks: Size? = none }
+pub Entry is Json
+
+pub data Logbook { hikes: Map<Int, Entry> = Map() }
+pub Logbook is Json
+
+pub fn Logbook.entry(self, number: Int) -> Entry { @hikes.get(number) else Entry {} }
+
+pub fn Logbook.add(edit self, hike: Hike) {
+  spec before = old @entry(hike.number)
+  claim @entry(hike.number).wins == max(before.wins, hike.wins)
+
+  // Only a finished hike has a time, and a slower one never replaces it.
+  claim if hike.wins < 5 { @entry(hike.number).ticks == before.ticks }
+  claim if hike.wins == 5 and before.ticks is none { @entry(hike.number).ticks == some(hike.ticks) }
+  claim if hike.wins == 5 and before.ticks is some(best) {
+    @entry(hike.number).ticks == some(min(best, hike.ticks))
+  }
+
+  claim every other: Int { other == hike.number or @entry(other) == old @entry(other) }
+
+  var best = @entry(hike.number)
+  best.wins = max(best.wins, hike.wins)
+  if hike.is_finished() { best.ticks = min(best.ticks else hike.ticks, hike.ticks) }
+  @hikes[hike.number] = best
+}
+
+// This is 1 if they're all finished.
+pub fn Logbook.lowest_unfinished(self) -> HikeNumber {
+  claim every lower in 1..result { @entry(lower).ticks is not none }
+  claim @entry(result).ticks is none
+    or (result == 1 and (every number in 1..=999 { @entry(number).ticks is not none }))
+
+  for number in 1..=hike_count {
+    if @entry(number).ticks is none { return number }
+  }
+
+  1
+}
