@@ -6,6 +6,7 @@ pub fn xy(x: F64, y: F64) -> Vector { Vector { x, y } }
 pub fn polar(angle: F64, length: F64) -> Vector { xy(angle.cos(), angle.sin()) * length }
 
 pub fn Vector.length(self) -> F64 { (@x * @x + @y * @y).sqrt() }
+pub fn Vector.dot(self, other: Vector) -> F64 { @x * other.x + @y * other.y }
 pub fn Vector.angle(self) -> F64 { @y.atan2(@x) }
 
 pub fn Vector.unit(self) -> Vector {

@@ -15,6 +15,8 @@ const glance = 55.0
 // A passage passes through its waypoints, and its rocks are given as percentages of its length.
 pub data Passage { through: List<(Int, Int)>, rocks: List<Int> = [], ending: Ending = :junction }
 
+pub fn Passage.curve(self) -> Curve { Curve.through(@through.map(vector_of)) }
+
 // The first passage is the entrance. The ground passes through its points, from left to right.
 pub data Plan {
   name: Text,
@@ -28,7 +30,7 @@ pub data Plan {
 pub data Level { plan: Plan, tunnels: List<Tunnel>, curves: List<Curve> }
 
 pub fn Level.new(take plan: Plan) -> Level {
-  curves = plan.passages.map(passage => Curve.through(passage.through.map(vector_of)))
+  curves = plan.passages.map(passage => passage.curve())
   tunnels = List.filled_by(curves.size, id => survey(id, plan.passages[id], curves[id]))
   Level { plan, tunnels, curves }
 }
@@ -47,7 +49,7 @@ fn survey(id: Int, passage: Passage, curve: Curve) -> Tunnel {
   }
 }
 
-fn vector_of(pair: (Int, Int)) -> Vector { xy(F64(pair.0), F64(pair.1)) }
+pub fn vector_of(pair: (Int, Int)) -> Vector { xy(F64(pair.0), F64(pair.1)) }
 fn spot_of(pair: (Int, Int)) -> Spot { Spot { x: pair.0, y: pair.1 } }
 
 fn direction_of(unit: Vector) -> Direction {
@@ -59,9 +61,10 @@ pub fn pixels(length: Int) -> F64 { F64(length) / F64(pixel) }
 
 pub fn Level.entrance(self) -> Vector { @curves[0].points[0] }
 
-// The ground's y at any x. It's level beyond the plan's first and last points.
-pub fn Level.ground_at(self, x: F64) -> F64 {
-  ground = @plan.ground
+pub fn Level.ground_at(self, x: F64) -> F64 { surface_at(@plan.ground, x) }
+
+// The ground's y at any x. It's level beyond its first and last points.
+pub fn surface_at(ground: [(Int, Int)], x: F64) -> F64 {
   next = ground.partition_point(pair => F64(pair.0) <= x)
   left = vector_of(ground[max(next - 1, 0)])
   right = vector_of(ground[min(next, ground.size - 1)])
