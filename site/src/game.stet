@@ -94,7 +94,8 @@ fn advance(ticks: Int) {
 
 fn record_win() {
   name = @level.plan.name
-  win = Best { stars: @level.plan.goals.stars(@chase), ticks: Size(@chase.ticks) }
+  goals = @level.plan.goals else return
+  win = Best { stars: goals.stars(@chase), ticks: Size(@chase.ticks) }
   @records.change(it => it.add(name, win))
 }
 

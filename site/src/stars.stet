@@ -7,15 +7,16 @@ pub fn star_row(stars: Stars) -> Text { "★".repeat(stars) + "☆".repeat(3 - s
 
 // Each goal lights up once this chase has been won with it.
 pub view GoalList() {
-  live goals = game.level.plan.goals
   live is_won = game.chase.is_won()
+
+  goals = game.level.plan.goals else return
 
   <div class="goals">
     <ul aria-label="Stars">
       <Goal is_met={@is_won}>"Boot back"</Goal>
-      <Goal is_met={@is_won and @goals.is_quick(game.chase)}>"Within {@goals.seconds} s"</Goal>
-      <Goal is_met={@is_won and @goals.is_gentle(game.chase)}>
-        "Weakest stretch {@goals.lace} or more"
+      <Goal is_met={@is_won and goals.is_quick(game.chase)}>"Within {goals.seconds} s"</Goal>
+      <Goal is_met={@is_won and goals.is_gentle(game.chase)}>
+        "Weakest stretch {goals.lace} or more"
       </Goal>
     </ul>
     if game.best_in(game.level.plan) is some(best) {

@@ -31,6 +31,11 @@ fn Fork.need(self) -> Urge? {
   }
 }
 
+// A fork that has the same need, but takes less room.
+pub fn Fork.plainer(self) -> Fork {
+  Fork { onward: @onward, others: if @onward == :straight { @others } else { [:straight] } }
+}
+
 // Each burrow's forks, from the entrance on. No two burrows have the same.
 pub fn draw(edit rng: Rng) -> List<List<Fork>> {
   loop {
@@ -50,15 +55,23 @@ pub fn draw(edit rng: Rng) -> List<List<Fork>> {
 fn draw_burrow(edit rng: Rng, count: Int) -> List<Fork> {
   loop {
     forks = List.filled_by(count, _ => kinds[rng.below(kinds.size)])
-    if is_fair(forks) { return forks }
+    if is_fair(forks) and has_room(forks) { return forks }
   }
 }
 
 // A marmot that's left alone always dives, so that has to go wrong somewhere. One that has been
-// winded for a climb isn't asked to be fresh again. There's only room for one fork that rejoins.
+// winded for a climb isn't asked to be fresh again.
 fn is_fair(forks: [Fork]) -> Bool {
   first_climb = forks.find_where(fork => fork.onward == :up) else forks.size
   forks.any(fork => not fork.rejoins and (fork.onward == :up or fork.others.has(:down)))
     and not forks[first_climb..].any(fork => fork.onward == :down)
+}
+
+// The way up from a last dive would have to get round the way that goes straight on. Three forks
+// are close together, with no room to tire the marmot before the first.
+fn has_room(forks: [Fork]) -> Bool {
+  is_crowded = forks[0].onward == :up or forks.count(fork => fork.others.size == 2) > 1
+  forks[forks.size - 1].onward != :down
     and forks.count(fork => fork.rejoins) <= 1
+    and not (forks.size == 3 and is_crowded)
 }

@@ -14,3 +14,9 @@ test "a burrow isn't fair if diving gets out of it, or if it has a dive after a 
   expect is_fair([dive, climb]) and is_fair([climb, loop_below])
   expect not is_fair([dive, loop_below]) and not is_fair([climb, dive])
 }
+
+test "a plainer fork needs what it did, and is no easier to dive through" {
+  fork = kinds[each(0..kinds.size)]
+  expect fork.plainer().need() == fork.need()
+  expect is_fair([fork.plainer()]) or not is_fair([fork])
+}

@@ -21,7 +21,8 @@ pub fn Passage.curve(self) -> Curve { Curve.through(@through.map(vector_of)) }
 pub data Plan {
   name: Text,
   hint: Text,
-  goals: Goals,
+  // A burrow in a hike has no stars to offer.
+  goals: Goals?,
   ground: List<(Int, Int)>,
   passages: List<Passage>,
 }

@@ -16,7 +16,7 @@ test "each burrow's three stars can be won in one chase" {
   number = each(0..plans.size)
   burrow = Level(plans[number]).tunnels
   expect [10, 15, 20, 25].any(reaction_ticks => {
-    plans[number].goals.stars(angler.play(burrow, routes[number], reaction_ticks)) == 3
+    plans[number].goals?.stars(angler.play(burrow, routes[number], reaction_ticks)) == 3
   })
 }
 
@@ -73,7 +73,7 @@ test "a player who frays the lace too far in a dead end is stuck for good" {
 
   for _ in 0..2000 { chase.tick(false) }
   expect chase.outcome == some(:stuck) and chase.trail.has_reached(:dead_end)
-  expect chase.limit() < 2900 and plans[3].goals.stars(chase) == 0
+  expect chase.limit() < 2900 and plans[3].goals?.stars(chase) == 0
 }
 
 test "a lace that holds 30 plays on in that dead end, and the advice is still to haul" {

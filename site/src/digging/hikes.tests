@@ -1,0 +1,28 @@
+import ./survey
+
+pub fn burrows_of(number: HikeNumber) -> List<Level> {
+  List.filled_by(5, index => burrow_of(number, index))
+}
+
+test "all 999 hikes are well dug" {
+  set_time_limit(20m)
+  levels = burrows_of(each(1..1000))
+  for index, level in levels {
+    survey.check_ways_out(level.tunnels, index)
+    survey.check_tunnels_are_apart(level)
+  }
+
+  expect Set.of(levels.flat_map(level => survey.needs(level.tunnels))).size == 3
+}
+
+test "the burrows differ in their shapes, in how they branch and in what their forks need" {
+  levels = List.filled_by(20, i => i + 1).flat_map(number => burrows_of(number))
+  expect Set.of(levels.map(level => level.plan.passages[0].through)).size == 100
+  expect Set.of(levels.map(level => survey.needs(level.tunnels))).size >= 12
+  branchings = levels.map(level => {
+    level.tunnels.map(tunnel => (tunnel.ways_on(level.tunnels).size, tunnel.ending))
+  })
+
+  expect Set.of(branchings).size >= 30
+  expect 20 < levels.count(level => level.entrance().x > 640.0) < 50
+}
