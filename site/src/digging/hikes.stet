@@ -1,11 +1,18 @@
 // The burrows of every hike. They follow from its number alone.
-import random
+import random { Rng }
 import ../levels/level { Level, Passage, Plan, world_width }
+import ../rules/burrow { Tunnel }
+import ../rules/chase { last_jerk }
 import ../rules/hike { HikeNumber, burrows_per_hike }
+import ../rules/lace { stretch_length }
 import ./itinerary
+import ./rocks
 import ./tunnels
 
 const hint = "The lace has to last all five burrows, so spare it where you can."
+
+const fewest_rocks = [1, 2, 2, 3, 4]
+const longest_route = 19 * stretch_length
 
 // After this many tries at a burrow, it settles for plainer forks.
 const patience = 120
@@ -24,9 +31,34 @@ pub fn burrow_of(number: HikeNumber, index: Int) -> Level {
     if tries == patience { forks = forks.map(fork => fork.plainer()) }
     plot = tunnels.dig(edit rng, forks) else continue
     var plan = Plan { name, hint, goals: none, ground: plot.ground, passages: plot.passages }
+    plan.skyline = number * burrows_per_hike + index
     if rng.below(3) == 0 { mirror(edit plan) }
-    return Level(plan)
+    rock_count = fewest_rocks[index] + rng.below(2)
+    if furnished(edit rng, Level(plan), rock_count) is some(level) { return level }
   }
+}
+
+// Adds the rocks, unless the tunnels wouldn't make a fair chase.
+fn furnished(edit rng: Rng, bare: Level, rock_count: Int) -> Level? {
+  routes = routes_from(bare.tunnels[0], bare.tunnels)
+  if not routes.all(route => suits_the_lace(route)) { return none }
+  ways_out = routes.filter(route => route[route.size - 1].ending == :exit)
+  Level(try rocks.strew(edit rng, bare, ways_out, rock_count))
+}
+
+// Every way that the marmot can go, as far as it leads. No tunnel here leads back to an earlier
+// one.
+fn routes_from(first: Tunnel, burrow: [Tunnel]) -> List<List<Tunnel>> {
+  if first.ending != :junction { return [[first]] }
+  first.ways_on(burrow)
+    .flat_map(way => routes_from(way, burrow))
+    .map(rest => [copy first].list() + rest)
+}
+
+// A dead end mustn't leave a stretch so nearly on the reel that it can't make the chase stuck.
+fn suits_the_lace(route: [Tunnel]) -> Bool {
+  length = route.sum(tunnel => tunnel.length)
+  length <= longest_route and length % stretch_length > last_jerk
 }
 
 fn mirror(edit plan: Plan) {

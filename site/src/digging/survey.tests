@@ -30,6 +30,15 @@ pub fn check_ways_out(burrow: [Tunnel], index: Int) {
   expect not ways_out(burrow).is_empty()
   for route in ways_out(burrow) {
     expect route.count(id => burrow[id].ways_on(burrow).size > 1) >= [1, 2, 2, 3, 3][index]
+
+    var rocks = List<Int>(), length = 0
+    for id in route {
+      rocks.extend(burrow[id].rocks.map(rock => length + rock).sorted())
+      length += burrow[id].length
+    }
+
+    expect rocks.size >= [1, 2, 2, 3, 4][index] and length < 220_000
+    for i in 1..rocks.size { expect rocks[i] - rocks[i - 1] > 10_000 }
   }
 }
 

@@ -16,7 +16,7 @@ const lace_weight = 3 * point
 const toughness = 70_000
 
 // The pull that snaps a lace can jerk a cornered marmot back this far in the same tick.
-const last_jerk = 2
+pub const last_jerk = 2
 
 pub type Outcome = boot_back | snapped(Stretch) | reached_den | out_of_lace | stuck
 
