@@ -1,3 +1,6 @@
+import ../levels/plans
+import ../picture/earth
+import ../picture/inset
 import ./survey
 
 pub fn burrows_of(number: HikeNumber) -> List<Level> {
@@ -10,6 +13,15 @@ test "all 999 hikes are well dug" {
   for index, level in levels {
     survey.check_ways_out(level.tunnels, index)
     survey.check_tunnels_are_apart(level)
+
+    // These hold of the seven too.
+    survey.check_signs(level)
+    plans.check_dead_ends(level.tunnels)
+    plans.check_steering(level.tunnels)
+    plans.check_forks_are_plain(level.tunnels)
+    plans.check_depths(level)
+    earth.check_words_are_clear(level)
+    inset.check_room_for_map(level.plan)
   }
 
   expect Set.of(levels.flat_map(level => survey.needs(level.tunnels))).size == 3

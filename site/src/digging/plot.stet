@@ -10,6 +10,9 @@ const junction_reach = 95.0
 const mouth_reach = 110.0
 const topsoil = 32.0
 
+// On a phone, the boot or a sign in a higher tunnel could leave no room for the map.
+const highest_tunnel = 240.0
+
 // The cosine of the sharpest turn at a waypoint, and the shortest step from one to the next.
 const sharpest_turn = 0.6
 const shortest_step = 50.0
@@ -38,8 +41,11 @@ pub fn Plot.add(edit self, take passage: Passage) -> Bool {
   if @passages.is_empty() { mouths.push(footprint.ends[0]) }
   if passage.ending == :exit { mouths.push(footprint.ends[1]) }
 
-  fits = footprint.chamber.all(circle => @buries(circle, []))
-    and footprint.tunnel.all(circle => @buries(circle, mouths))
+  fits = footprint.chamber.all(circle => @buries(circle))
+    and footprint.tunnel.all(circle => {
+      mouths.any(mouth => is_within(circle.center, mouth, mouth_reach))
+        or (circle.center.y >= highest_tunnel and @buries(circle))
+    })
     and @footprints.all(other => footprint.is_clear_of(other))
   if not fits { return false }
   @passages.push(passage)
@@ -57,12 +63,11 @@ fn is_smooth(waypoints: [Vector]) -> Bool {
   true
 }
 
-fn Plot.buries(self, circle: Circle, mouths: [Vector]) -> Bool {
+fn Plot.buries(self, circle: Circle) -> Bool {
   (center, radius) = (circle.center, circle.radius)
   radius <= center.x <= world_width - radius
     and center.y <= world_height - radius - 10.0
-    and (center.y - radius >= surface_at(@ground, center.x) + topsoil
-      or mouths.any(mouth => is_within(center, mouth, mouth_reach)))
+    and center.y - radius >= surface_at(@ground, center.x) + topsoil
 }
 
 fn Footprint.new(passage: Passage) -> Footprint {

@@ -2,6 +2,7 @@
 // them, and shares no code with the digging.
 import ../geometry/vector { Vector, xy }
 import ../levels/level { Level }
+import ../picture/signposts
 import ../rules/burrow { Tunnel }
 import ../rules/fork { Urge, way_for }
 
@@ -106,4 +107,23 @@ fn check_chamber(level: Level, tunnel: Tunnel, pegs: [Peg]) {
 
 fn is_outside(offset: Vector, oval: Vector) -> Bool {
   xy(offset.x / oval.x, offset.y / oval.y).length() > 1.0
+}
+
+// Works out each fork's straightest, lowest and highest ways from the plan's waypoints.
+pub fn check_signs(level: Level) {
+  for tunnel in level.tunnels {
+    ways = tunnel.ways_on(level.tunnels).map(way => way.id)
+    if ways.size < 2 { continue }
+    arriving = -first_step(level.plan.passages[tunnel.id].through.reversed())
+    by_turn =
+      ways.sorted_by(id => (first_step(level.plan.passages[id].through) - arriving).length())
+    by_drop = ways.sorted_by(id => first_step(level.plan.passages[id].through).y)
+    signed = [by_turn[0], by_drop[ways.size - 1], by_drop[0]]
+    expect ways.all(id => signed.has(id))
+    signposts.check_signs(level, tunnel.id, signed)
+  }
+}
+
+fn first_step(through: [(Int, Int)]) -> Vector {
+  xy(F64(through[1].0 - through[0].0), F64(through[1].1 - through[0].1)).unit()
 }

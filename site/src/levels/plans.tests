@@ -1,4 +1,5 @@
 import ../geometry/vector { xy }
+import ../rules/burrow { Tunnel }
 import ../rules/chase { Chase, weaken }
 import ../rules/fork { Urge, away_from_pull, way_for }
 import ../rules/outlook { advice, is_straining }
@@ -89,7 +90,10 @@ test "a lace that holds 30 plays on in that dead end, and the advice is still to
 }
 
 test "no dead end leaves a stretch within a jerk of the reel, where it wouldn't count as stuck" {
-  burrow = Level(plans[each(0..plans.size)]).tunnels
+  check_dead_ends(Level(plans[each(0..plans.size)]).tunnels)
+}
+
+pub fn check_dead_ends(burrow: [Tunnel]) {
   var ends: List<(Int, Int)> = [(0, burrow[0].length)]
   while ends.pop() is some((id, length)) {
     if burrow[id].ending == :dead_end { expect length % 10_000 is not 1 | 2 }
@@ -106,7 +110,10 @@ test "no burrow is won by leaving the button alone, or by holding it down" {
 }
 
 test "tunnels go on only from junctions, and the marmot can be steered into every one" {
-  burrow = Level(plans[each(0..plans.size)]).tunnels
+  check_steering(Level(plans[each(0..plans.size)]).tunnels)
+}
+
+pub fn check_steering(burrow: [Tunnel]) {
   for tunnel in burrow {
     expect tunnel.ways_on(burrow).is_empty() == (tunnel.ending != :junction)
     for way in tunnel.ways_on(burrow) {
@@ -118,7 +125,10 @@ test "tunnels go on only from junctions, and the marmot can be steered into ever
 }
 
 test "at every fork it's plain to see which way is straight on, and which is steepest" {
-  burrow = Level(plans[each(0..plans.size)]).tunnels
+  check_forks_are_plain(Level(plans[each(0..plans.size)]).tunnels)
+}
+
+pub fn check_forks_are_plain(burrow: [Tunnel]) {
   for tunnel in burrow {
     straight = way_for(:bolt, burrow, tunnel) else continue
     ways = tunnel.ways_on(burrow)
@@ -132,7 +142,10 @@ test "at every fork it's plain to see which way is straight on, and which is ste
 }
 
 test "the entrance and the exits are on the surface, and everything else is well under it" {
-  dug = Level(plans[each(0..plans.size)])
+  check_depths(Level(plans[each(0..plans.size)]))
+}
+
+pub fn check_depths(dug: Level) {
   expect dug.ground_at(dug.entrance().x) == dug.entrance().y
   for tunnel in dug.tunnels {
     end = xy(F64(tunnel.to.x), F64(tunnel.to.y))

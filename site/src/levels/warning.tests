@@ -1,6 +1,8 @@
 // Whether "Let go!" comes in time for a person, in the game's own burrows.
+import ../digging/hikes { burrow_of }
 import ../rules/burrow { point }
 import ../rules/chase { Chase, weaken }
+import ../rules/hike { HikeNumber }
 import ../rules/lace { Stretch }
 import ../rules/outlook { is_straining }
 import ../rules/samples { tunnel }
@@ -65,7 +67,22 @@ test "whoever lets go within 0.3 s of a warning keeps every stretch that held 35
   gap: (Delay, Delay),
 ) {
   set_time_limit(120s)
-  var chase = Chase(Level(plans[number]).tunnels), was_warned = false
+  check_warnings(Level(plans[number]), worn, aims, gap)
+}
+
+test "0.3 s is enough to answer a warning in a hike's burrows too" (
+  number: HikeNumber,
+  index: u8,
+  worn: [(Stretch, Holds); 8],
+  aims: [Aim; 6],
+  gap: (Delay, Delay),
+) {
+  set_time_limit(120s)
+  check_warnings(burrow_of(number, index % 5), worn, aims, gap)
+}
+
+fn check_warnings(level: Level, worn: [(Stretch, Holds)], aims: [Aim], gap: (Delay, Delay)) {
+  var chase = Chase(level.tunnels), was_warned = false
   for (stretch, holds) in worn { weaken(edit chase, stretch, holds * point) }
   while chase.outcome is none and chase.ticks < 3000 {
     chase.tick(chase.tension < aims[chase.ticks / 170 % 6] * point and not was_warned)
@@ -107,7 +124,21 @@ test "a sound lace is only warned of within 15 points, so the advice for the for
   aims: [Aim; 6],
 ) {
   set_time_limit(120s)
-  var chase = Chase(Level(plans[number]).tunnels)
+  check_no_early_warning(Level(plans[number]), holds, aims)
+}
+
+test "nor is a sound lace warned of any sooner in a hike's burrows" (
+  number: HikeNumber,
+  index: u8,
+  holds: Sound,
+  aims: [Aim; 6],
+) {
+  set_time_limit(120s)
+  check_no_early_warning(burrow_of(number, index % 5), holds, aims)
+}
+
+fn check_no_early_warning(level: Level, holds: Sound, aims: [Aim]) {
+  var chase = Chase(level.tunnels)
   weaken(edit chase, 1, holds * point)
   while chase.outcome is none and chase.ticks < 1500 and chase.limit() >= 90 * point {
     expect is_straining(chase) == (chase.tension > chase.limit() - 15 * point)

@@ -27,12 +27,16 @@ test "the map never hides the boot, or a sign that it's coming to" (across: Widt
   }
 }
 
-// These are the pictures on phones of 360 by 640, 667 by 375 and 844 by 390.
 test "a phone has room for the map wherever the marmot is, and it keeps off the exit at the end" {
-  (across, down) = each((360.0, 420.0), (667.0, 221.0), (844.0, 263.0))
-  camera = Camera(across, down)
-  for plan in plans {
-    for stop in stops_in(plan) { expect corner_for(camera, stop.boot, stop.signs) is not none }
+  for plan in plans { check_room_for_map(plan) }
+}
+
+// These are the pictures on phones of 360 by 640, 667 by 375 and 844 by 390.
+pub fn check_room_for_map(plan: Plan) {
+  stops = stops_in(plan)
+  for (across, down) in [(360.0, 420.0), (667.0, 221.0), (844.0, 263.0)] {
+    camera = Camera(across, down)
+    for stop in stops { expect corner_for(camera, stop.boot, stop.signs) is not none }
     expect corner_for(camera, xy(1000.0, 300.0), []) == xy(8.0, 62.0)
   }
 }

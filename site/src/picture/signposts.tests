@@ -30,18 +30,22 @@ test "at every fork, each sign hangs in the way that its words lead to, clear of
     == level.tunnels.filter(it => it.ways_on(level.tunnels).size > 1).map(it => it.id)
 
   for (came_by, straightest, lowest, highest) in forks[number] {
-    signs = signs_ahead(level, starting_in(level, came_by))
-    expect signs.map(sign => sign.words) == ["tight", "slack, fresh", "slack, winded"]
-    expect signs.filter_map(sign => nearest_tunnel(level, sign)) == [straightest, lowest, highest]
-    for sign in signs {
-      expect gap(sign.center, level.curves[sign.way.id].points) < 40.0
+    check_signs(level, came_by, [straightest, lowest, highest])
+  }
+}
 
-      // A sign is 21 pixels high, and about 110 wide at most.
-      expect signs.count(other => {
-        (other.center.y - sign.center.y).abs() < 21.0
-          and (other.center.x - sign.center.x).abs() < 110.0
-      }) == 1
-    }
+pub fn check_signs(level: Level, came_by: Int, ways: [Int]) {
+  signs = signs_ahead(level, starting_in(level, came_by))
+  expect signs.map(sign => sign.words) == ["tight", "slack, fresh", "slack, winded"]
+  expect signs.filter_map(sign => nearest_tunnel(level, sign)) == ways
+  for sign in signs {
+    expect gap(sign.center, level.curves[sign.way.id].points) < 40.0
+
+    // A sign is 21 pixels high, and about 110 wide at most.
+    expect signs.count(other => {
+      (other.center.y - sign.center.y).abs() < 21.0
+        and (other.center.x - sign.center.x).abs() < 110.0
+    }) == 1
   }
 }
 

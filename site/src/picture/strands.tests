@@ -15,7 +15,7 @@ fn laid(level: Level, chase: Chase) -> List<Strand> {
 
 // Stretch 1 is the first hundred pixels of the route behind the boot, stretch 2 the next, and so
 // on.
-fn check_lace(level: Level, chase: Chase) {
+pub fn check_lace(level: Level, chase: Chase) {
   strands = laid(level, chase).reversed()
   expect strands.size == min(chase.trail.length.ceil_div(10_000), 24)
   leeway = if chase.tension >= 3000 { tight_leeway } else { slack_leeway }
