@@ -15,7 +15,7 @@ const fewest_rocks = [1, 2, 2, 3, 4]
 const longest_route = 19 * stretch_length
 
 // After this many tries at a burrow, it settles for plainer forks.
-const patience = 120
+const patience = 60
 
 // `index` counts from 0.
 pub fn burrow_of(number: HikeNumber, index: Int) -> Level {
@@ -33,7 +33,10 @@ pub fn burrow_of(number: HikeNumber, index: Int) -> Level {
     var plan = Plan { name, hint, goals: none, ground: plot.ground, passages: plot.passages }
     plan.skyline = number * burrows_per_hike + index
     if rng.below(3) == 0 { mirror(edit plan) }
-    rock_count = fewest_rocks[index] + rng.below(2)
+
+    // Tiring the marmot for a climb is hard enough on the lace without an extra rock.
+    has_climb = forks.any(fork => fork.onward == :up)
+    rock_count = fewest_rocks[index] + (if has_climb { 0 } else { rng.below(2) })
     if furnished(edit rng, Level(plan), rock_count) is some(level) { return level }
   }
 }

@@ -67,11 +67,19 @@ fn is_fair(forks: [Fork]) -> Bool {
     and not forks[first_climb..].any(fork => fork.onward == :down)
 }
 
-// The way up from a last dive would have to get round the way that goes straight on. Three forks
-// are close together, with no room to tire the marmot before the first.
+// The way up from a last dive would have to get round the way that goes straight on.
 fn has_room(forks: [Fork]) -> Bool {
-  is_crowded = forks[0].onward == :up or forks.count(fork => fork.others.size == 2) > 1
   forks[forks.size - 1].onward != :down
     and forks.count(fork => fork.rejoins) <= 1
-    and not (forks.size == 3 and is_crowded)
+    and not (forks.size == 3 and is_crowded(forks))
+}
+
+// Three forks leave no room to tire the marmot before the first. Only one can have three ways, and
+// not at the foot of a dive.
+fn is_crowded(forks: [Fork]) -> Bool {
+  for i in 1..forks.size {
+    if forks[i - 1].onward == :down and forks[i].others.size == 2 { return true }
+  }
+
+  forks[0].onward == :up or forks.count(fork => fork.others.size == 2) > 1
 }

@@ -35,17 +35,16 @@ pub fn Plot.new(take ground: List<(Int, Int)>) -> Plot {
 // The first passage is the entrance. This returns false for one that bends too sharply, leaves the
 // soil or touches another.
 pub fn Plot.add(edit self, take passage: Passage) -> Bool {
-  if not is_smooth(passage.through.map(vector_of)) { return false }
-  footprint = Footprint(passage)
+  waypoints = passage.through.map(vector_of)
   var mouths = List<Vector>()
-  if @passages.is_empty() { mouths.push(footprint.ends[0]) }
-  if passage.ending == :exit { mouths.push(footprint.ends[1]) }
+  if @passages.is_empty() { mouths.push(waypoints[0]) }
+  if passage.ending == :exit { mouths.push(waypoints[waypoints.size - 1]) }
 
+  // Most passages fail at a waypoint, which saves working out their curves.
+  if not is_smooth(waypoints) or not waypoints.all(it => @takes_tunnel(it, mouths)) { return false }
+  footprint = Footprint(passage)
   fits = footprint.chamber.all(circle => @buries(circle))
-    and footprint.tunnel.all(circle => {
-      mouths.any(mouth => is_within(circle.center, mouth, mouth_reach))
-        or (circle.center.y >= highest_tunnel and @buries(circle))
-    })
+    and footprint.tunnel.all(circle => @takes_tunnel(circle.center, mouths))
     and @footprints.all(other => footprint.is_clear_of(other))
   if not fits { return false }
   @passages.push(passage)
@@ -61,6 +60,11 @@ fn is_smooth(waypoints: [Vector]) -> Bool {
   }
 
   true
+}
+
+fn Plot.takes_tunnel(self, center: Vector, mouths: [Vector]) -> Bool {
+  (center.y >= highest_tunnel and @buries(Circle { center, radius: tunnel_reach }))
+    or mouths.any(mouth => is_within(center, mouth, mouth_reach))
 }
 
 fn Plot.buries(self, circle: Circle) -> Bool {
