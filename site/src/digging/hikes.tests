@@ -38,3 +38,30 @@ test "the burrows differ in their shapes, in how they branch and in what their f
   expect Set.of(branchings).size >= 30
   expect 20 < levels.count(level => level.entrance().x > 640.0) < 50
 }
+
+// Friends compare hikes, and records are kept by number. So a change to the digging that fails this
+// test has changed what they mean.
+test "a number always gives the same five burrows" {
+  set_time_limit(20m)
+  var fingerprint = 0
+  for number in 1..=999 {
+    for level in burrows_of(number) {
+      for figure in figures_of(level) {
+        fingerprint = (fingerprint * 31 + figure).floor_mod(1_000_000_007)
+      }
+    }
+  }
+
+  expect fingerprint == 96_192_583
+}
+
+fn figures_of(level: Level) -> List<Int> {
+  var figures = List<Int>()
+  for tunnel in level.tunnels {
+    for (x, y) in level.plan.passages[tunnel.id].through { figures.extend([x, y]) }
+    for rock in tunnel.rocks { figures.push(rock) }
+    figures.extend([Int(tunnel.length), tunnel.leaving.down, Int(tunnel.ending)])
+  }
+
+  figures
+}

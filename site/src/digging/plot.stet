@@ -100,7 +100,10 @@ fn Footprint.is_clear_of(self, other: Footprint) -> Bool {
 }
 
 fn are_apart(these: [Circle], those: [Circle], junctions: [Vector]) -> Bool {
+  left = those.map(that => that.center.x - that.radius).min() else return true
+  right = those.map(that => that.center.x + that.radius).max() else return true
   for this in these {
+    if not left - this.radius < this.center.x < right + this.radius { continue }
     for that in those {
       if not is_within(this.center, that.center, this.radius + that.radius) { continue }
       is_junction = junctions.any(spot => {

@@ -18,7 +18,7 @@ data Habits { early: Int = 100, late: Int = 100, pull: Int = 0, reserve: Int = 0
 
 fn Habits.wants_to_reel(self, chase: Chase, route: [Int]) -> Bool {
   (strength, next) = (chase.marmot.strength / point, urges_that_lead_on(chase, route))
-  if next == [:dive] and strength < @reserve { return false }
+  if next.has(:dive) and not next.has(:climb) and strength < @reserve { return false }
   if strength > @early and chase.trail.length < 30_000 { return true }
   (next == [:climb] and strength > @late and chase.tension < @pull * point)
     or angler.wants_to_reel(chase, route)

@@ -8,6 +8,7 @@ const spacing = 115
 const clear_of_fork = 60
 const clear_of_other_way = 95
 const clear_of_sign = 155
+const clear_of_exit = 130
 const clear_of_marmot = 185
 
 // Adds rocks until each of the routes has `fewest`. This is none if that can't be done without
@@ -34,7 +35,8 @@ fn sites_in(edit rng: Rng, level: Level, tunnel: Tunnel) -> List<(Int, Int)> {
   is_steep = level.curves[tunnel.id].heading(100.0, 125.0).y.abs() > 0.3
   is_joined = level.tunnels.count(other => other.to == tunnel.to) > 1
   length = tunnel.length / pixel
-  last = length - (if is_joined { clear_of_other_way } else { clear_of_fork })
+  var last = length - (if is_joined { clear_of_other_way } else { clear_of_fork })
+  if tunnel.ending == :exit { last = length - clear_of_exit }
   var along = if is_steep { clear_of_sign } else { clear_of_other_way }
   if tunnel.id == 0 { along = clear_of_marmot }
 

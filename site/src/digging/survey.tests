@@ -29,6 +29,9 @@ pub fn needs(burrow: [Tunnel]) -> List<Urge> {
 pub fn check_ways_out(burrow: [Tunnel], index: Int) {
   expect burrow.count(it => it.ending == :exit) == 1 and burrow.any(it => it.ending == :den)
   expect not ways_out(burrow).is_empty()
+
+  // The boot wedges at 130 pixels, and has to come back past the first fork after a wrong turn.
+  expect burrow[0].length > 15_000
   for route in ways_out(burrow) {
     expect route.count(id => burrow[id].ways_on(burrow).size > 1) >= [1, 2, 2, 3, 3][index]
 
