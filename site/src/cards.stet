@@ -3,6 +3,8 @@ import ./game
 import ./levels/plans { plans }
 import ./rules/burrow { point }
 import ./rules/chase { Outcome }
+import ./rules/hike { Hike, burrows_per_hike }
+import ./rules/logbook { Entry }
 import ./rules/score { lace_left }
 import ./stars { GoalList }
 import ./words { seconds }
@@ -23,41 +25,85 @@ pub view Foldable(children: view()) {
 }
 
 pub view Briefing() {
-  <Card title="{game.number + 1}. {game.level.plan.name}">
+  match game.outing {
+    :burrow(number) => <Card title="{number + 1}. {game.level.plan.name}">
+      <p>{game.level.plan.hint}</p>
+      <GoalList/>
+      <Onward on.go={game.begin()}>"Start"</Onward>
+    </Card>
+    :hike(hike) => <HikeBriefing hike={hike}/>
+  }
+}
+
+view HikeBriefing(hike: Hike) {
+  <Card title={game.level.plan.name}>
     <p>{game.level.plan.hint}</p>
-    <GoalList/>
-    <div class="buttons">
-      <button class="primary" autofocus on.click={game.begin()}>"Start"</button>
-    </div>
+    if hike.wins == 0 { <p class="record">{record(game.best_on(hike.number))}</p> }
+    <Onward on.go={game.begin()}>"Start"</Onward>
   </Card>
+}
+
+fn record(best: Entry) -> Text {
+  if best.wins == 0 { return "No burrows won yet" }
+  time = best.ticks.map(ticks => ", in {seconds(ticks)}") else ""
+  "Best: {best.wins.with_noun("burrow", "burrows")}{time}"
+}
+
+// A card's only button.
+view Onward(children: view(), on.go) {
+  <div class="buttons">
+    <button class="primary" autofocus on.click={on.go()}>children()</button>
+  </div>
 }
 
 pub view Paused() {
   <Card title="Paused">
     <p>{game.level.plan.hint}</p>
-    <div class="buttons">
-      <button class="primary" autofocus on.click={game.begin()}>"Resume"</button>
-    </div>
+    if game.outing is :hike(_) { <p class="whereabouts">{game.level.plan.name}</p> }
+    <Onward on.go={game.begin()}>"Resume"</Onward>
   </Card>
 }
 
 pub view Result(outcome: Outcome) {
-  <Card title={headline(outcome)}>
-    <p role="status">{story(outcome)}</p>
-    if outcome == :boot_back { <GoalList/> }
-    <div class="buttons"><ResultButtons is_won={outcome == :boot_back}/></div>
-  </Card>
+  match game.outing {
+    :burrow(number) => <Card title={headline(outcome)}>
+      <p role="status">{story(outcome)}</p>
+      if outcome == :boot_back { <GoalList/> }
+      <div class="buttons"><ResultButtons number={number} is_won={outcome == :boot_back}/></div>
+    </Card>
+    :hike(hike) => <HikeResult hike={hike} outcome={outcome}/>
+  }
 }
 
-view ResultButtons(is_won: Bool) {
-  if is_won and game.number + 1 < plans.size {
-    <button class="primary" autofocus on.click={game.open(game.number + 1)}>"Next burrow"</button>
-    <button on.click={game.open(game.number)}>"Play again"</button>
+view ResultButtons(number: Int, is_won: Bool) {
+  if is_won and number + 1 < plans.size {
+    <button class="primary" autofocus on.click={game.open(number + 1)}>"Next burrow"</button>
+    <button on.click={game.start_again()}>"Play again"</button>
   } else {
-    <button class="primary" autofocus on.click={game.open(game.number)}>
+    <button class="primary" autofocus on.click={game.start_again()}>
       if is_won { "Play again" } else { "Try again" }
     </button>
   }
+}
+
+view HikeResult(hike: Hike, outcome: Outcome) {
+  <Card title={if hike.is_finished() { "Hike finished" } else { headline(outcome) }}>
+    <p role="status">
+      if hike.is_finished() {
+        "The five chases took {seconds(hike.ticks)} in all."
+      } else {
+        {story(outcome)}
+      }
+    </p>
+    <p class="whereabouts">"{game.level.plan.name}. You won {hike.wins} of {burrows_per_hike}."</p>
+    if hike.is_finished() {
+      <Onward on.go={game.open_hike(hike.next_number())}>"Next hike"</Onward>
+    } else if outcome == :boot_back {
+      <Onward on.go={game.walk_on()}>"Next burrow"</Onward>
+    } else {
+      <Onward on.go={game.start_again()}>"Try again"</Onward>
+    }
+  </Card>
 }
 
 table headline(outcome: Outcome) -> Str {

@@ -5,9 +5,13 @@ import ./sound
 
 pub type Action = pause | restart | mute | help
 
-pub const commands: List<Command<Action>> = [
+pub live commands: List<Command<Action>> = [
   Command { id: :pause, label: "Pause or resume", keys: "p" },
-  Command { id: :restart, label: "Start this burrow again", keys: "r" },
+  Command {
+    id: :restart,
+    label: "Start this {if game.outing is :hike(_) { "hike" } else { "burrow" }} again",
+    keys: "r",
+  },
   Command { id: :mute, label: "Turn the sound on or off", keys: "m" },
   Command { id: :help, label: "How to play", keys: "h" },
 ]
@@ -18,7 +22,7 @@ var listener = shortcuts.Listener()
 pub fn perform(action: Action) {
   match action {
     :pause => if game.phase == :paused { game.begin() } else { game.pause() }
-    :restart => game.open(game.number)
+    :restart => game.start_again()
     :mute => sound.toggle()
     :help => {
       game.pause()
@@ -35,7 +39,7 @@ pub fn press_key(event: KeyEvent) {
   if event.key == " " or (event.repeat and event.key == "Enter") { event.prevent_default() }
   if event.repeat { return }
   if event.key == " " { game.hold(:key(event.key)) }
-  if @listener.press(event, commands) is some(action) { perform(action) }
+  if @listener.press(event, @commands) is some(action) { perform(action) }
 }
 
 pub fn release_key(event: KeyEvent) {

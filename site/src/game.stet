@@ -1,10 +1,14 @@
 // The page's state: which burrow is being played, how the chase stands, and who's holding the reel.
 import storage
 import ./cues { cues_between }
+import ./digging/hikes { burrow_of }
 import ./levels/level { Level, Plan }
 import ./levels/plans { plans }
 import ./rules/burrow { ticks_per_second }
 import ./rules/chase { Chase }
+import ./rules/hike { Hike, HikeNumber }
+import ./rules/lace { Lace }
+import ./rules/logbook { Entry, Logbook }
 import ./rules/score { Best, Records }
 import ./sound
 
@@ -21,11 +25,14 @@ pub type Phase = ready | playing | paused | finale | over
 // The reel turns for as long as any key or pointer is holding it.
 pub type Grip = key(Text) | pointer(Int)
 
-live records = storage.slot("records", Records {})
+// One of the seven burrows, by its place in `plans`, or a hike.
+pub type Outing = burrow(Int) | hike(Hike)
 
-// The page opens at the first burrow that hasn't been won.
-pub var number = plans.find_where(plan => best_in(plan) is none) else 0
-pub var level = Level(plans[@number])
+live records = storage.slot("records", Records {})
+live hike_records = storage.slot("hikes", Logbook {})
+
+pub var outing = Outing.burrow(first_not_won())
+pub var level = Level(plans[first_not_won()])
 pub var chase = Chase(@level.tunnels)
 pub var phase = Phase.ready
 var grips = Set<Grip>()
@@ -37,11 +44,40 @@ pub live is_reeling = @phase == :playing and not @grips.is_empty()
 
 pub fn best_in(plan: Plan) -> Best? { @records.value.burrows.get(plan.name) }
 
-// Sets up a new chase in one of the burrows.
+pub fn best_on(number: HikeNumber) -> Entry { @hike_records.value.entry(number) }
+
+// The page opens at this burrow.
+fn first_not_won() -> Int { plans.find_where(plan => best_in(plan) is none) else 0 }
+
+// Sets up a new chase in one of the seven burrows.
 pub fn open(burrow: Int) {
-  @number = burrow
-  @level = Level(plans[burrow])
-  @chase = Chase(@level.tunnels)
+  @outing = :burrow(burrow)
+  set_up(Level(plans[burrow]), Lace())
+}
+
+pub fn open_hike(number: HikeNumber) {
+  @outing = :hike(Hike(number))
+  walk_on()
+}
+
+pub fn open_unfinished_hike() { open_hike(@hike_records.value.lowest_unfinished()) }
+
+// Sets up the hike's next chase. Its lace isn't patched until it begins.
+pub fn walk_on() {
+  :hike(hike) = @outing else return
+  set_up(burrow_of(hike.number, hike.wins), hike.lace)
+}
+
+pub fn start_again() {
+  match @outing {
+    :burrow(number) => open(number)
+    :hike(hike) => open_hike(hike.number)
+  }
+}
+
+fn set_up(take next: Level, take lace: Lace) {
+  @level = next
+  @chase = Chase(@level.tunnels, lace: lace)
   @phase = :ready
   @is_card_folded = false
 }
@@ -51,6 +87,10 @@ pub fn toggle_card() { @is_card_folded = not @is_card_folded }
 // Starts the chase, or carries on with it.
 pub fn begin() {
   sound.wake()
+  if @phase == :ready and @outing is :hike(hike) {
+    @chase = Chase(@level.tunnels, lace: hike.patched_lace())
+  }
+
   if @phase is :ready | :paused { @phase = :playing }
   @is_card_folded = false
 }
@@ -93,6 +133,9 @@ fn advance(ticks: Int) {
 }
 
 fn record_win() {
+  if edit @outing is :hike(hike) { hike.add_win(@chase) }
+  if @outing is :hike(hike) { @hike_records.change(it => it.add(hike)) }
+
   name = @level.plan.name
   goals = @level.plan.goals else return
   win = Best { stars: goals.stars(@chase), ticks: Size(@chase.ticks) }

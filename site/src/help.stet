@@ -30,6 +30,11 @@ pub view Help(on.close) {
       "A stretch snaps if the tension goes past what it holds, so ease off while a weak one "
       "crosses a rock. Stretches that are back on the reel are safe until they come out again."
     </p>
+    <h3>"Hikes"</h3>
+    <p>
+      "A hike is five new burrows on one lace, and any loss ends it. Between chases you can patch "
+      "three stretches. Pick them under the picture, with a click, a tap, or Tab and Enter."
+    </p>
     <div class="wide-only"><shortcuts.Sheet commands={controls.commands}/></div>
     <footer><button class="primary" on.click={on.close()}>"Got it"</button></footer>
   </dialog.Dialog>

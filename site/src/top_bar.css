@@ -14,6 +14,7 @@ nav button {
   text-align: center;
 }
 
+nav .hike { width: auto; padding: 0 10px; font-weight: 700 }
 nav small { color: #a08668; font-size: 0.7rem; line-height: 1 }
 nav small.won { color: var(--gold) }
 nav [aria-pressed="true"] small.won { color: #9a5b00 }
@@ -24,7 +25,9 @@ nav button[aria-pressed="true"] { background: var(--cream); color: var(--soil) }
 
 @media (max-width: 900px) {
   h1 { margin-right: 8px; font-size: 1.1rem }
+  nav { gap: 3px }
   nav button { width: 34px }
+  nav .hike { padding: 0 4px; font-size: 0.75rem }
   .clock { margin-right: 4px; font-size: 1rem }
 }
 

@@ -50,13 +50,20 @@ view Burrows() {
         class="plain"
         aria-label="Burrow {number + 1}: {plan.name}"
         aria-description="{stars} of 3 stars"
-        aria-pressed={number == game.number}
+        aria-pressed={game.outing is :burrow(open) and open == number}
         on.click={game.open(number)}
       >
         <b>{number + 1}</b>
         <small class.won={stars > 0} aria-hidden="true">{star_row(stars)}</small>
       </button>
     }
+    <button
+      class="plain hike"
+      aria-pressed={game.outing is :hike(_)}
+      on.click={game.open_unfinished_hike()}
+    >
+      "Hike"
+    </button>
   </nav>
 }
 

@@ -32,6 +32,8 @@ pub fn Hike.new(number: HikeNumber) -> Hike {
 
 pub fn Hike.is_finished(self) -> Bool { @wins == burrows_per_hike }
 
+pub fn Hike.next_number(self) -> HikeNumber { @number % hike_count + 1 }
+
 pub fn Hike.add_win(edit self, chase: Chase) {
   require chase.is_won() and not @is_finished()
   claim @number == old @number and @wins == old @wins + 1 and @ticks == old @ticks + chase.ticks

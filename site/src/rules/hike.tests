@@ -78,3 +78,5 @@ test "through a whole hike, the lace agrees with a plain list" (
     expect holding(next_chase(hike).lace) == model
   }
 }
+
+expect [1, 998, 999].map(number => Hike(number).next_number()) == [2, 999, 1]
