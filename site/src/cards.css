@@ -17,7 +17,10 @@
 
 h2 { margin: 0 0 3px; font-size: 1.4rem }
 p { margin: 0; font-size: 0.95rem; line-height: 1.35 }
-.whereabouts, .record { margin-top: 3px; color: var(--dust); font-size: 0.85rem }
+.whereabouts { margin-top: 3px; color: var(--dust); font-size: 0.85rem }
+.refusal { color: var(--alarm); font-weight: 700 }
+.choice { display: flex; flex-wrap: wrap; align-items: center; gap: 2px 16px; margin-top: 5px }
+.record { color: var(--cream); font-size: 0.85rem }
 
 .buttons { display: grid; grid-area: 1 / 2 / span 3; gap: 8px; min-width: 124px }
 .buttons .primary { height: 44px; font-size: 1rem; font-weight: 700 }

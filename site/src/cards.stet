@@ -1,9 +1,10 @@
 // The cards that come before and after a chase. They sit in the sky, and leave the burrow in view.
 import ./game
+import ./hike_field { HikeField }
 import ./levels/plans { plans }
 import ./rules/burrow { point }
 import ./rules/chase { Outcome }
-import ./rules/hike { Hike, burrows_per_hike }
+import ./rules/hike { Hike, HikeNumber, burrows_per_hike, hike_count }
 import ./rules/logbook { Entry }
 import ./rules/score { lace_left }
 import ./stars { GoalList }
@@ -37,10 +38,23 @@ pub view Briefing() {
 
 view HikeBriefing(hike: Hike) {
   <Card title={game.level.plan.name}>
-    <p>{game.level.plan.hint}</p>
-    if hike.wins == 0 { <p class="record">{record(game.best_on(hike.number))}</p> }
+    if hike.wins == 0 { <Trailhead number={hike.number}/> } else { <p>{game.level.plan.hint}</p> }
     <Onward on.go={game.begin()}>"Start"</Onward>
   </Card>
+}
+
+view Trailhead(number: HikeNumber) {
+  var is_refused = false
+
+  if @is_refused {
+    <p class="refusal" role="alert">"Type a whole number from 1 to {hike_count}."</p>
+  } else {
+    <p>{game.level.plan.hint}</p>
+  }
+  <div class="choice">
+    <HikeField number={number} is_refused={edit @is_refused}/>
+    <p class="record">{record(game.best_on(number))}</p>
+  </div>
 }
 
 fn record(best: Entry) -> Text {
@@ -52,7 +66,7 @@ fn record(best: Entry) -> Text {
 // A card's only button.
 view Onward(children: view(), on.go) {
   <div class="buttons">
-    <button class="primary" autofocus on.click={on.go()}>children()</button>
+    <button id="onward" class="primary" autofocus on.click={on.go()}>children()</button>
   </div>
 }
 

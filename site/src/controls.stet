@@ -36,6 +36,7 @@ pub fn close_help() { @shows_help = false }
 // Space reels wherever the focus is, so that a click on some other button can't take it away. A key
 // that repeats does nothing, or it would press the button on the card that ends a chase.
 pub fn press_key(event: KeyEvent) {
+  if event.in_text_field { return }
   if event.key == " " or (event.repeat and event.key == "Enter") { event.prevent_default() }
   if event.repeat { return }
   if event.key == " " { game.hold(:key(event.key)) }

@@ -29,6 +29,7 @@ test "a loss ends the hike, and the most burrows won are kept" {
   tab.reload()
   expect text(tab, "h2") == "1. The Front Porch"
   tab.click("Hike")
+  hiking.choose(tab, "12")
   expect is_at_first_card(tab, 12) and text(tab, ".record") == "Best: 2 burrows"
 }
 

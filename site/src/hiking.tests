@@ -8,17 +8,17 @@ import ./rules/chase { Chase }
 import ./rules/hike { Hike }
 import ./rules/lace { Lace }
 
-// Opens a hike by having finished all of those before it.
-pub fn open_hike(number: Int, width: Int = 400, height: Int = 500) -> BrowserTab {
+pub fn open_hike(number: Int, width: Int = 400, height: Int = 600) -> BrowserTab {
   tab = open_game()
   tab.resize(width, height)
-  entries = List.filled_by(number - 1, i => "[{i + 1}," + `{"wins":5,"ticks":20000}]`)
-  if number > 1 {
-    tab.store(:local, "hikes", `{"hikes":[` + entries.join(",") + "]}")
-  }
-
   tab.click("Hike")
+  choose(tab, "{number}")
   tab
+}
+
+pub fn choose(tab: BrowserTab, typed: Str) {
+  tab.type("Hike number", typed)
+  tab.press_in("Hike number", "enter")
 }
 
 // Wins the chase that the page is ready for, and waits for its card.

@@ -204,23 +204,26 @@ test "every burrow's rocks, dens and exits are painted where the rules have them
   tab = open_game()
   for number, plan in plans {
     tab.click("Burrow {number + 1}: {plan.name}")
-    wait(200ms)
-    level = Level(plan)
-    for tunnel in level.tunnels {
-      points = level.curves[tunnel.id].points
+    check_painted(tab, Level(plan))
+  }
+}
 
-      // A rock's point is in the middle of its tunnel, and it's the only gray thing down there.
-      for rock in tunnel.rocks {
-        peak = part_of(points, F64(rock) / 100.0, 2400.0)[0]
-        expect [xy(0.0, 14.0), xy(10.0, 10.0), xy(-10.0, 10.0)].any(
-          off => color_of(tab, peak + off).b > 0x80
-        )
-      }
+pub fn check_painted(tab: BrowserTab, level: Level) {
+  wait(200ms)
+  for tunnel in level.tunnels {
+    points = level.curves[tunnel.id].points
 
-      end = xy(F64(tunnel.to.x), F64(tunnel.to.y))
-      expect (color_of(tab, end + xy(0.0, -61.0)) == den_red) == (tunnel.ending == :den)
-      expect [58.0, -66.0].any(side => color_of(tab, end + xy(side, -51.0)) == exit_green)
-        == (tunnel.ending == :exit)
+    // A rock's point is in the middle of its tunnel, and it's the only gray thing down there.
+    for rock in tunnel.rocks {
+      peak = part_of(points, F64(rock) / 100.0, 2400.0)[0]
+      expect [xy(0.0, 14.0), xy(10.0, 10.0), xy(-10.0, 10.0)].any(
+        off => color_of(tab, peak + off).b > 0x80
+      )
     }
+
+    end = xy(F64(tunnel.to.x), F64(tunnel.to.y))
+    expect (color_of(tab, end + xy(0.0, -61.0)) == den_red) == (tunnel.ending == :den)
+    expect [58.0, -66.0].any(side => color_of(tab, end + xy(side, -51.0)) == exit_green)
+      == (tunnel.ending == :exit)
   }
 }

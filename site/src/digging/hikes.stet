@@ -9,7 +9,7 @@ import ./itinerary
 import ./rocks
 import ./tunnels
 
-const hint = "The lace has to last all five burrows, so spare it where you can."
+const hint = "One lace has to last all five burrows, so go gently."
 
 const fewest_rocks = [1, 2, 2, 3, 4]
 const longest_route = 19 * stretch_length

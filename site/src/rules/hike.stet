@@ -9,6 +9,8 @@ pub const patch_count = 3
 pub type HikeNumber = Int where 1 <= it <= hike_count
 pub type Wins = Int where 0 <= it <= burrows_per_hike
 
+pub fn parse_number(typed: Str) -> HikeNumber? { HikeNumber.of(try typed.trim().parse_digits(10)) }
+
 pub type Refusal = no_wear | no_patch_left
 
 pub type Hike {

@@ -80,3 +80,9 @@ test "through a whole hike, the lace agrees with a plain list" (
 }
 
 expect [1, 998, 999].map(number => Hike(number).next_number()) == [2, 999, 1]
+
+test "a hike's number is a whole number from 1 to 999" {
+  expect ["1", " 412 ", "007", "999"].filter_map(parse_number) == [1, 412, 7, 999]
+  typed = each("0", "1000", "2.5", "r m h", "", " ", "-1", "1e2", "4 2", "99999999999999999999999")
+  expect parse_number(typed) is none
+}
