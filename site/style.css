@@ -29,6 +29,9 @@ body { background: var(--soil) }
   color: var(--cream);
 }
 
+/* On the smallest phones, the picture gives up some height for the stretches to be picked. */
+.game.patching { grid-template-rows: auto minmax(130px, 1fr) auto }
+
 .stage { position: relative }
 .scene { position: absolute; inset: 0; cursor: pointer; user-select: none }
 .scene canvas { display: block; width: 100%; height: 100% }

@@ -15,6 +15,7 @@ with Speaker = WebAudio {}
 view Page() {
   <main
     class="game dark"
+    class.patching={game.picks is not none}
     on.keydown={controls.press_key(event)}
     on.keyup={controls.release_key(event)}
   >

@@ -5,6 +5,7 @@ import ./levels/plans { plans }
 import ./rules/burrow { point }
 import ./rules/chase { Outcome }
 import ./rules/hike { Hike, HikeNumber, burrows_per_hike, hike_count }
+import ./rules/lace { Stretch }
 import ./rules/logbook { Entry }
 import ./rules/score { lace_left }
 import ./stars { GoalList }
@@ -38,9 +39,19 @@ pub view Briefing() {
 
 view HikeBriefing(hike: Hike) {
   <Card title={game.level.plan.name}>
-    if hike.wins == 0 { <Trailhead number={hike.number}/> } else { <p>{game.level.plan.hint}</p> }
+    if hike.wins == 0 {
+      <Trailhead number={hike.number}/>
+    } else {
+      <p>"Pick up to three worn stretches below. A patch makes one new."</p>
+      <p class="picks" role="status">{picked(hike.picks)}</p>
+    }
     <Onward on.go={game.begin()}>"Start"</Onward>
   </Card>
+}
+
+fn picked(picks: [Stretch]) -> Text {
+  if picks.is_empty() { return "Nothing is picked" }
+  "Picked: {picks.sorted().map(stretch => "{stretch}").join(", ")}"
 }
 
 view Trailhead(number: HikeNumber) {

@@ -116,3 +116,24 @@ li.on-rock::after {
   button { height: 36px }
   li { height: 20px }
 }
+
+/* While patches are being picked, each stretch is a target of at least 24 pixels each way. */
+.picking .lace { position: relative }
+.picking li i { opacity: 0.04 }
+.picking li.worn i { opacity: 0.3 }
+.picking li.weakest { outline: none }
+
+@media (max-width: 660px) {
+  .picking ol { gap: 1px }
+  .picking li { height: 30px }
+}
+
+@media (max-width: 623px) {
+  .picking ol { flex-wrap: wrap; margin-inline: -4px }
+  .picking li { flex: 0 0 calc((100% - 12px) / 12) }
+}
+
+@media (max-height: 480px) {
+  .picking { padding-bottom: 4px }
+  .picking li { height: 26px }
+}

@@ -1,6 +1,7 @@
 // The gauges under the picture.
 import ./controls { Grippable }
 import ./game
+import ./patches
 import ./picture/bootlace { wear_color }
 import ./rules/burrow { point }
 import ./rules/fork { tight_from, winded_below }
@@ -8,7 +9,7 @@ import ./rules/lace { Stretch, covers, is_out, stretch_count }
 import ./rules/outlook { is_straining }
 
 pub view Dashboard() {
-  <footer class="dashboard">
+  <footer class="dashboard" class.picking={game.picks is not none}>
     <StrengthGauge/>
     <TensionGauge/>
     <Grippable class="reel">
@@ -95,6 +96,7 @@ view LaceStrip() {
       }
     </ol>
     <small>"Boot"</small>
+    if game.picks is not none { <patches.Refused/> }
   </div>
 }
 
@@ -104,11 +106,16 @@ view StretchCell(stretch: Stretch, is_on_rock: Bool, is_weakest: Bool) {
 
   <li
     class.out={is_out(stretch, game.chase.trail.length)}
+    class.worn={@holds < 100}
     class.on-rock={is_on_rock}
     class.weakest={is_weakest and @holds < 90}
     aria-label="Stretch {stretch} holds {@holds}"
   >
     <i style.height="{@holds}%" style.background-color="hsl({@color.0} 100% {@color.1}%)"></i>
-    <span>{stretch}</span>
+    if game.picks is some(picks) {
+      <patches.Pick stretch={stretch} holds={@holds} is_picked={picks.has(stretch)}/>
+    } else {
+      <span>{stretch}</span>
+    }
   </li>
 }

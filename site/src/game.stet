@@ -6,8 +6,8 @@ import ./levels/level { Level, Plan }
 import ./levels/plans { plans }
 import ./rules/burrow { ticks_per_second }
 import ./rules/chase { Chase }
-import ./rules/hike { Hike, HikeNumber }
-import ./rules/lace { Lace }
+import ./rules/hike { Hike, HikeNumber, Refusal }
+import ./rules/lace { Lace, Stretch }
 import ./rules/logbook { Entry, Logbook }
 import ./rules/score { Best, Records }
 import ./sound
@@ -41,6 +41,12 @@ var grips = Set<Grip>()
 pub var is_card_folded = false
 
 pub live is_reeling = @phase == :playing and not @grips.is_empty()
+
+// The stretches to patch. This is none unless a hike is between two chases.
+pub live picks: List<Stretch>? = match @outing {
+  :hike(hike) if @phase == :ready and hike.wins > 0 => hike.picks
+  else => none
+}
 
 pub fn best_in(plan: Plan) -> Best? { @records.value.burrows.get(plan.name) }
 
@@ -80,6 +86,10 @@ fn set_up(take next: Level, take lace: Lace) {
   @chase = Chase(@level.tunnels, lace: lace)
   @phase = :ready
   @is_card_folded = false
+}
+
+pub fn toggle_pick(stretch: Stretch) -> Refusal? {
+  if edit @outing is :hike(hike) { hike.toggle(stretch) } else { none }
 }
 
 pub fn toggle_card() { @is_card_folded = not @is_card_folded }

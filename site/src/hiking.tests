@@ -22,10 +22,10 @@ pub fn choose(tab: BrowserTab, typed: Str) {
 }
 
 // Wins the chase that the page is ready for, and waits for its card.
-pub fn win(tab: BrowserTab, edit hike: Hike) {
+pub fn win(tab: BrowserTab, edit hike: Hike, button: Str = "Start") {
   chase = Chase(burrow_of(hike.number, hike.wins).tunnels, lace: hike.patched_lace())
   won = find_win(chase, 30) else panic("the stand-in wins the hikes that these tests use")
-  tab.click("Start")
+  tab.click(button)
   for turns in won.turns.chunks_by(is_reeling => is_reeling) {
     if turns[0] { hold_space(tab, 300ms * turns.size) } else { wait(300ms * turns.size) }
   }
