@@ -33,7 +33,7 @@ test "a loss ends the hike, and the most burrows won are kept" {
   expect is_at_first_card(tab, 12) and text(tab, ".record") == "Best: 2 burrows"
 }
 
-test "a finished hike gives the time of its chases alone, and keeps the better record" {
+test "a finished hike gives the time of its chases alone, and Hike moves on to the next" {
   set_time_limit(300s)
   tab = hiking.open_hike(1)
   var hike = Hike(1)

@@ -1,9 +1,13 @@
 // What a player can see on a small screen.
 import test_tabs { BoundingBox, BrowserTab, TestColor, css, wait }
+import ./digging/hikes { burrow_of }
 import ./geometry/vector { Vector, xy }
+import ./hiking
 import ./levels/level { Level }
 import ./levels/plans { plans }
+import ./patches { picks_shown }
 import ./playing { color, hold_space, open_game, text }
+import ./rules/hike { Hike }
 
 with test_tabs
 
@@ -25,7 +29,7 @@ fn is_inside(inner: BoundingBox, outer: BoundingBox) -> Bool {
 fn check_dashboard(tab: BrowserTab, width: Int, height: Int) {
   screen = BoundingBox { x: 0.0, y: 0.0, width: F64(width), height: F64(height) }
   expect tab.bounding_boxes(css(".lace li")).size == 24
-  for box in tab.bounding_boxes(css(".gauge p > *, .bar, .lace li, .reel button, .clock")) {
+  for box in tab.bounding_boxes(css(".gauge p > *, .bar, .lace li, .reel button, .clock, .hike")) {
     expect is_inside(box, screen)
   }
 
@@ -168,4 +172,71 @@ test "a folded card comes back for the next burrow or pause, or on request in a 
   tab.resize(1280, 810)
   tab.click("Show card")
   expect text(tab, "h2") == "Paused" and not tab.is_visible("See burrow")
+}
+
+// The card and the dashboard fit each phone.
+fn check_card_fits(tab: BrowserTab) {
+  for (width, height) in phones {
+    tab.resize(width, height)
+    expect is_inside(tab.bounding_box(css(".notice")), tab.bounding_box(css("canvas")))
+    check_dashboard(tab, width, height)
+  }
+
+  tab.resize(400, 600)
+}
+
+fn check_targets(tab: BrowserTab, width: Int, height: Int) {
+  tab.resize(width, height)
+  check_dashboard(tab, width, height)
+  targets = tab.bounding_boxes(css(".lace button"))
+  expect targets.size == 24 and targets.all(box => box.width >= 24.0 and box.height >= 24.0)
+}
+
+test "hike 999 fits each phone to its end, and its patches can be picked by finger" {
+  set_time_limit(600s)
+  tab = hiking.open_hike(999)
+  check_card_fits(tab)
+  var hike = Hike(999)
+  for _ in 0..4 {
+    hiking.win(tab, edit hike)
+    tab.click("Next burrow")
+  }
+
+  check_card_fits(tab)
+  for (short, long) in shapes.list() + [(320, 623), (320, 624), (481, 661), (600, 901)] {
+    check_targets(tab, short, long)
+    check_targets(tab, long, short)
+  }
+
+  offered = picks_shown(tab)
+  tab.tap("Patch stretch {offered[0]}")
+  for (width, height) in phones {
+    check_targets(tab, width, height)
+    check_burrow(tab, burrow_of(999, 4))
+    expect picks_shown(tab) == offered[1..]
+    for stretch in 1..=24 {
+      if hike.lace.wear_on(stretch) == 0 or offered[1..].has(stretch) { continue }
+      tab.tap("Patch stretch {stretch}")
+      expect picks_shown(tab).has(stretch)
+      tab.tap("Patch stretch {stretch}")
+    }
+
+    tab.click("Show card")
+    expect picks_shown(tab) == offered[1..] and text(tab, ".clock") == "0.0 s"
+  }
+
+  // Another tab has finished it sooner, and this one hasn't heard.
+  tab.store(:local, "hikes", `{"hikes":[[999,{"wins":5,"ticks":6000}]]}`, is_heard: false)
+  tab.tap("Patch stretch {offered[0]}")
+  hiking.win(tab, edit hike)
+  check_card_fits(tab)
+  tab.click("Next hike")
+  expect hiking.is_at_first_card(tab, 1)
+  hiking.choose(tab, "999")
+  expect text(tab, ".record") == "Best: 5 burrows, in 60.0 s"
+  check_card_fits(tab)
+
+  hold_space(tab, 4s)
+  expect text(tab, "h2") == "Snap!"
+  check_card_fits(tab)
 }
