@@ -22,8 +22,14 @@ pub type Hike {
   pub readonly lace: Lace,
   pub readonly picks: List<Stretch>,
 }
-  claim @picks.size <= 3
+  claim @picks.size <= 3 and are_distinct(@picks)
   claim every stretch in @picks { @lace.wear_on(stretch) > 0 }
+
+spec fn are_distinct(picks: [Stretch]) -> Bool {
+  every later in 0..picks.size {
+    every earlier in 0..later { picks[earlier] != picks[later] }
+  }
+}
 
 pub fn Hike.new(number: HikeNumber) -> Hike {
   claim result.number == number and result.wins == 0 and result.ticks == 0
@@ -61,7 +67,15 @@ spec fn comes_before(lace: Lace, first: Stretch, second: Stretch) -> Bool {
 
 fn most_worn(lace: Lace) -> List<Stretch> {
   var picks = List<Stretch>()
-  for _ in 0..patch_count {
+  for count in 0..patch_count {
+    invariant picks.size <= count and are_distinct(picks)
+    invariant every picked in picks { lace.wear_on(picked) > 0 }
+    invariant every other in 1..=stretch_count {
+      if lace.wear_on(other) > 0 and not picks.has(other) {
+        picks.size == count and (every picked in picks { comes_before(lace, picked, other) })
+      }
+    }
+
     if most_worn_besides(lace, picks) is some(stretch) { picks.push(stretch) }
   }
 
@@ -69,6 +83,13 @@ fn most_worn(lace: Lace) -> List<Stretch> {
 }
 
 fn most_worn_besides(lace: Lace, picks: [Stretch]) -> Stretch? {
+  claim if result is some(found) { lace.wear_on(found) > 0 and not picks.has(found) }
+  claim every other in 1..=stretch_count {
+    if lace.wear_on(other) > 0 and not picks.has(other) {
+      result is some(found) and (found == other or comes_before(lace, found, other))
+    }
+  }
+
   var worst: Stretch? = none, most = 0
   for stretch in 1..=stretch_count {
     if lace.wear_on(stretch) > most and not picks.has(stretch) {
@@ -108,6 +129,20 @@ pub fn Hike.toggle(edit self, stretch: Stretch) -> Refusal? {
 pub fn Hike.patched_lace(self) -> Lace {
   claim every stretch in 1..=stretch_count {
     result.wear_on(stretch) == if @picks.has(stretch) { 0 } else { @lace.wear_on(stretch) }
+  }
+
+  // Whatever was picked, no four stretches all lose wear.
+  claim every a in 1..=stretch_count {
+    every b in 1..a {
+      every c in 1..b {
+        every d in 1..c {
+          result.wear_on(a) == @lace.wear_on(a)
+            or result.wear_on(b) == @lace.wear_on(b)
+            or result.wear_on(c) == @lace.wear_on(c)
+            or result.wear_on(d) == @lace.wear_on(d)
+        }
+      }
+    }
   }
 
   var patched = @lace
