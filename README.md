@@ -2,7 +2,7 @@
 
 A marmot has dragged your boot underground, and you still have the lace. Play it like a fish through
 seven burrows, and steer it out of an exit before it gets to a den, snaps the lace, takes it all
-or gets stuck.
+or gets stuck. Then go on a hike, through five new burrows on one lace.
 
 It's a one-button game on a 2D canvas, written in Stet. Stet's pages are experimental, and this one
 has only been tried in Chromium.
@@ -68,6 +68,13 @@ Any loss ends the hike, and **R** goes back to its first card. Opening another b
 **Hike** or reloading abandons it. Hikes earn no stars. For each one, the browser keeps the most
 burrows won, and the best total time of the five chases.
 
+The ticket for hikes left some things open, and these are this game's answers. A win has a card of
+its own before the patches, so a player who's still pumping doesn't skip them. They're picked on the
+dashboard's stretches, by a click, a tap or Enter, since Space starts the chase. A typed number counts
+at Enter or Go, or when the field is left. The clock shows one chase at a time. A fork only counts as
+needing something if every way out passes it, and nothing else will do there. No burrow asks for a
+fresh marmot after a winded one, and about a third run from right to left.
+
 These must always hold:
 
 - Every hike can be finished with the patches as offered, by a player who leaves a quarter of a
@@ -109,9 +116,25 @@ that return, and don't rule out a panic.
   that's out holds less than 30 and can't move the marmot, and no chase goes on from there. If one
   did, each tick would snap the lace or leave it stuck. A stretch that's out by a fiftieth of a pixel
   or less doesn't count, since a jerk can bring it back in. It's tested that no dead end in the seven
-  burrows leaves one there.
+  burrows or in any hike leaves one there.
 - **Stars are earned.** Only a win gets any, with one more for each goal that it meets. Adding a win
   to the records keeps the better stars and the better time, and leaves other burrows alone.
+
+### Proved of a hike
+
+- **The lace carries over.** A hike starts with a new lace. Adding a win keeps each stretch's wear
+  as that chase left it, and adds the chase's time. A chase starts with the wear of the lace that
+  it's given, a fresh marmot and no tension.
+- **A patch only mends what's picked.** The lace for the next chase has the picked stretches new and
+  the rest as they were, and never more than three are changed.
+- **The picks are fair.** After a win, a worn stretch is only passed over for three that are more
+  worn, or as worn and lower. A pick is refused just when it's a fourth or its stretch has no wear,
+  and can always be taken back. Picking changes no wear, and no other pick.
+- **Records only improve.** Adding a hike keeps the most wins and the better time, and leaves other
+  hikes alone. Only five wins give a time. The hike that's offered is the lowest with no time, or 1.
+
+That the page calls these at the right moments is only tested: that it patches once, as a chase
+starts, that it records each win at once, and that it gives the seven a new lace.
 
 ### Proved of what the player is told
 
@@ -139,27 +162,35 @@ short of its wording. They all assume that Stet's pages behave as its experiment
 ### Only tested
 
 - That 0.3 s is enough to answer a warning, for a stretch that held 35 or more, with drawn wear and
-  play in the seven burrows. The other 0.04 s allows for a screen that draws 30 frames a second, so a
-  slower one can leave less time. Also that a lace that holds 90 or more gets no earlier warning.
-- Where the lace lies. In all seven burrows, each stretch is measured against its own part of the
-  route: within 2.5 pixels of the middle when it's tight, and between the walls when it's slack.
-- The signs at every fork of every burrow, against a table that was written by hand. That no tunnel
-  takes the lace over the words DEN or EXIT.
+  play in the seven burrows and in a sample of the hikes. The other 0.04 s allows for a screen that
+  draws 30 frames a second, so a slower one can leave less time. Also that a lace that holds 90 or
+  more gets no earlier warning.
+- Where the lace lies. In all seven burrows and a sample of the hikes, each stretch is measured
+  against its own part of the route: within 2.5 pixels of the middle when it's tight, and between the
+  walls when it's slack.
+- The signs at every fork of the seven, against a table that was written by hand, and of every hike,
+  against its waypoints. That no tunnel takes the lace over the words DEN or EXIT.
+- All 4,995 burrows of the hikes, one by one, for all that's said of them under Hikes. A fingerprint
+  pins their tunnels and rocks.
+- That all 999 hikes can be finished with the patches as offered. The stand-in player leaves 0.25 to
+  0.3 s between decisions, and may try a burrow in many ways before one wins.
 - The canvas, by reading its pixels: the lace and the signs in one burrow each, the small map, and
-  every burrow's rocks, dens and exits. No test reads a word there. They tell the signs apart by
-  their lengths, and the tags by where two digits begin.
-- Every burrow can be won, and with three stars, by a stand-in player that decides four to ten times
-  a second. None is won by doing nothing, or by holding on.
-- The gauges, the cards, the help, the controls, the clock and the saved stars.
+  the rocks, dens and exits of the seven and of two burrows in hikes. No test reads a word there.
+  They tell the signs apart by their lengths, and the tags by where two digits begin.
+- Each of the seven can be won, and with three stars, by a stand-in player that decides four to ten
+  times a second. None is won by doing nothing, or by holding on.
+- The gauges, the cards, the help, the controls, the clock, a hike's number and the saved results.
 - That the dashboard fits phones from 320 by 560 up, either way round. On six of them, that one press
-  shows all of every burrow, with nothing over it and the clock stopped.
+  shows all of each of the seven, and of hike 999's last burrow, with nothing over it and the clock
+  stopped. That a stretch to pick is at least 24 pixels each way.
 - That a picture that's too small for the burrow has a map, which moves aside for the boot and the
   signs near it. In a tiny window it's left out while there's no room for it.
 - Which sounds are called for. With a stand-in for the browser's audio, that mute silences them, and
   that every press and release asks suspended sound to resume.
 
 Nothing checks the purely decorative drawing, such as the hiker and the flying fluff. Nobody has
-listened to the sounds, and no person has tried the difficulty.
+listened to the sounds, and no person has tried the difficulty. No test times the digging. Measured
+once, the slowest of the 4,995 burrows took 0.18 s as JavaScript, on a desktop processor.
 
 ## The code
 
@@ -169,6 +200,7 @@ It's all in site/src.
 |-|-|
 | rules/ | The game's rules and their claims, in whole numbers. Start at chase.stet |
 | levels/ | The seven burrows, and how a plan becomes tunnels |
+| digging/ | How a hike's burrows follow from its number. Start at hikes.stet. Nearly any change here gives every number new burrows |
 | geometry/ | Vectors and curves |
 | picture/ | All that's drawn on the canvas. Start at scene.stet. strands.stet and signposts.stet lay out the lace and the signs without a canvas, so that tests can measure them |
 | game.stet, controls.stet | The page's state, and the keys and pointers that change it |
@@ -179,3 +211,5 @@ The page uses Stet's look, icons, dialog, tooltips and shortcuts. Space is handl
 shortcut has no way to be held down. The cards before and after a chase aren't dialogs, because a
 dialog is modal, and the player needs to see the burrow and to take hold of the reel behind the card.
 The folded view doesn't use extra/zoomable, since a press on the picture reels in and can't also pan.
+A refused pick doesn't use widgets/toasts, since a toast would sit over the stretches or the reel,
+and stay there into the chase.
