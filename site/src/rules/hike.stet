@@ -68,8 +68,6 @@ spec fn comes_before(lace: Lace, first: Stretch, second: Stretch) -> Bool {
 fn most_worn(lace: Lace) -> List<Stretch> {
   var picks = List<Stretch>()
   for count in 0..patch_count {
-    invariant picks.size <= count and are_distinct(picks)
-    invariant every picked in picks { lace.wear_on(picked) > 0 }
     invariant every other in 1..=stretch_count {
       if lace.wear_on(other) > 0 and not picks.has(other) {
         picks.size == count and (every picked in picks { comes_before(lace, picked, other) })
