@@ -170,8 +170,9 @@ short of its wording. They all assume that Stet's pages behave as its experiment
   walls when it's slack.
 - The signs at every fork of the seven, against a table that was written by hand, and of every hike,
   against its waypoints. That no tunnel takes the lace over the words DEN or EXIT.
-- All 4,995 burrows of the hikes, one by one, for all that's said of them under Hikes. A fingerprint
-  pins their tunnels and rocks.
+- All 4,995 burrows of the hikes, one by one: their exits, dens, forks and rocks, what their forks
+  need, that their tunnels keep apart, and that none is won by doing nothing or by holding on. A
+  fingerprint pins their tunnels and rocks.
 - That all 999 hikes can be finished with the patches as offered. The stand-in player leaves 0.25 to
   0.3 s between decisions, and may try a burrow in many ways before one wins.
 - The canvas, by reading its pixels: the lace and the signs in one burrow each, the small map, and

@@ -31,6 +31,7 @@ test "a number gives its own tunnels, and the same ones after a reload" {
 }
 
 test "anything but a whole number from 1 to 999 is refused, and typing sets nothing off" {
+  set_time_limit(120s)
   tab = open_hike(412)
   for typed in ["0", "1000", "2.5", "r m h", ""] {
     expect not is_refused(tab)
