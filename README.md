@@ -64,9 +64,9 @@ may patch up to three worn stretches, which makes them new. The three most worn 
 and the lower number wins a tie. The picks are patched as the chase starts, and unused patches aren't
 saved up.
 
-Any loss ends the hike, and **R** goes back to its first card. Opening another burrow, pressing
-**Hike** or reloading abandons it. Hikes earn no stars. For each one, the browser keeps the most
-burrows won, and the best total time of the five chases.
+Any loss ends the hike, and **R** goes back to its first card. Opening another burrow or pressing
+**Hike** abandons it. Hikes earn no stars. For each one, the browser keeps the most burrows won, and
+the best total time of the five chases.
 
 The ticket for hikes left some things open, and these are this game's answers. A win has a card of
 its own before the patches, so a player who's still pumping doesn't skip them. They're picked on the
@@ -75,6 +75,20 @@ at Enter or Go, or when the field is left. The clock shows one chase at a time. 
 needing something if every way out passes it, and nothing else will do there. No burrow asks for a
 fresh marmot after a winded one, and about a third run from right to left.
 
+From its first win on, the browser keeps the hike. Reloading or reopening the page goes straight to
+the burrow that you'd reached, with your lace, your picks and your time so far. The card says
+"Welcome back", and the clock is stopped until you go on. A win counts at once, so a reload on its
+card leads to the next burrow.
+
+Only one hike is kept. It's forgotten as soon as it's finished or lost, and when you leave it by
+**R**, **Start again**, **Hike** or one of the seven. If none is kept, or what's kept can't be read,
+the page opens at the first of the seven that you haven't won, or at burrow 1 if you've won them all.
+
+The ticket for keeping a hike left two things open. A chase that's under way comes back paused, just
+where it was, since starting it over would take away wear without a patch, and undo a coming loss.
+And each tab plays its own copy of a hike. The one that was played last is kept, and a tab only
+forgets the hike that it's on.
+
 These must always hold:
 
 - Every hike can be finished with the patches as offered, by a player who leaves a quarter of a
@@ -82,6 +96,8 @@ These must always hold:
 - Wear stays with its own stretch through a whole hike. Only a patch takes any away: from a picked
   stretch, between chases, three at most.
 - The seven burrows always start with a new lace, and no hike changes their stars or times.
+- Time away from the page never counts toward a hike's time.
+- Keeping or forgetting a hike never loses a star or a record, and older saved results still load.
 
 ## The rules that it keeps
 
