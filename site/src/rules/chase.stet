@@ -1,4 +1,5 @@
 // One attempt to get the boot back. This ties the other rules together, a tick at a time.
+import json { Json }
 import ./burrow { Tunnel, pixel, point }
 import ./fork { Urge, choose, tight_from, urge_from }
 import ./lace { Lace, Stretch, covers, is_out, lace_length, stretch_count }
@@ -32,6 +33,7 @@ pub type Chase {
   claim @ticks >= 0
   // The lace runs from the entrance, through this burrow's tunnels.
   claim @burrow.size > 0 and @trail.legs[0].tunnel == @burrow[0]
+  // allow(slow-guard): a burrow has few tunnels, and the only reader is of the player's own save.
   claim every leg in @trail.legs { @burrow.has(leg.tunnel) }
   // Only an overloaded stretch snaps, and the chase never goes on with one.
   claim if @outcome is some(:snapped(stretch)) {
@@ -68,6 +70,8 @@ pub type Chase {
   claim if @ticks > 0 and @trail.is_at_end() and @trail.tip().tunnel.ending == :exit {
     @outcome is some(:boot_back | :snapped(_))
   }
+
+pub Chase is Json
 
 // The burrow's first tunnel is its entrance.
 pub fn Chase.new(take burrow: List<Tunnel>, take lace: Lace = Lace()) -> Chase {

@@ -1,4 +1,5 @@
 // Five chases in a row on one lace, and the patches between them.
+import json { Json }
 import ./chase { Chase }
 import ./lace { Lace, Stretch, stretch_count }
 
@@ -22,8 +23,11 @@ pub type Hike {
   pub readonly lace: Lace,
   pub readonly picks: List<Stretch>,
 }
+  // allow(slow-guard): a reader only compares the picks once it knows that there are three at most.
   claim @picks.size <= 3 and are_distinct(@picks)
   claim every stretch in @picks { @lace.wear_on(stretch) > 0 }
+
+pub Hike is Json
 
 spec fn are_distinct(picks: [Stretch]) -> Bool {
   every later in 0..picks.size {

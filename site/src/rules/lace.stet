@@ -1,6 +1,7 @@
 // The bootlace, in numbered stretches. Stretch 1 is tied to the boot, and the numbers rise toward
 // the hiker. A stretch is always the same distance from the boot, so it takes its wear with it as
 // the lace runs out and is reeled in.
+import json { Json }
 import ./burrow { pixel, point }
 
 pub const stretch_count = 24
@@ -15,6 +16,8 @@ pub type Stretch = Int where 1 <= it <= stretch_count
 pub type Lace { wear: List<Int> }
   claim @wear.size == stretch_count
   claim every worn in @wear { 0 <= worn <= holds_when_new }
+
+pub Lace is Json
 
 pub fn Lace.new() -> Lace {
   claim every stretch in 1..=stretch_count { result.holds(stretch) == 100 * point }

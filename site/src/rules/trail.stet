@@ -1,5 +1,6 @@
 // The route that the marmot has traveled, from the entrance to the boot. The lace has no shape of
 // its own, and lies along this route, so it can't be anywhere that the marmot hasn't been.
+import json { Json }
 import ./burrow { Ending, Tunnel }
 import ./lace { Stretch, covers, number_at, stretch_count }
 
@@ -19,6 +20,8 @@ pub type Trail { pub readonly legs: List<Leg>, pub readonly length: Int }
   // The boot is in the last leg.
   claim 0 <= @length - @legs[@legs.size - 1].start <= @legs[@legs.size - 1].tunnel.length
 
+pub Trail is Json
+
 pub fn Trail.new(take first: Tunnel) -> Trail {
   Trail { legs: [Leg { tunnel: first, start: 0 }], length: 0 }
 }
@@ -29,7 +32,8 @@ pub fn Trail.tip(self) -> read Leg { @legs[@legs.size - 1] }
 pub fn Trail.is_at_end(self) -> Bool {
   claim @legs.last() is some(leg) and result == (@length == leg.start + leg.tunnel.length)
 
-  @length == @tip().end()
+  // This subtracts, since a sum could overflow in a trail that's being read from storage.
+  @length - @tip().start == @tip().tunnel.length
 }
 
 pub fn Trail.has_reached(self, ending: Ending) -> Bool {
