@@ -19,6 +19,7 @@ h2 { margin: 0 0 3px; font-size: 1.4rem }
 p { margin: 0; font-size: 0.95rem; line-height: 1.35 }
 .whereabouts { margin-top: 3px; color: var(--dust); font-size: 0.85rem }
 .picks { margin-top: 3px; color: var(--climb); font-size: 0.85rem; font-weight: 700 }
+.welcome { color: var(--gold) }
 .refusal { color: var(--alarm); font-weight: 700 }
 .choice { display: flex; flex-wrap: wrap; align-items: center; gap: 2px 16px; margin-top: 5px }
 .record { color: var(--cream); font-size: 0.85rem }

@@ -42,11 +42,16 @@ view HikeBriefing(hike: Hike) {
     if hike.wins == 0 {
       <Trailhead number={hike.number}/>
     } else {
-      <p>"Pick up to three worn stretches below. A patch makes one new."</p>
+      <p><Welcome/>"Pick up to three worn stretches below. A patch makes one new."</p>
       <p class="picks" role="status">{picked(hike.picks)}</p>
     }
     <Onward on.go={game.begin()}>"Start"</Onward>
   </Card>
+}
+
+// This shares a line, since a phone on its side has no room for another.
+view Welcome() {
+  if game.is_back { <b class="welcome">"Welcome back"</b> ". " }
 }
 
 fn picked(picks: [Stretch]) -> Text {

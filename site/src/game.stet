@@ -2,8 +2,10 @@
 import storage
 import ./cues { cues_between }
 import ./digging/hikes { burrow_of }
+import ./keeper
 import ./levels/level { Level, Plan }
 import ./levels/plans { plans }
+import ./rules/bookmark { bookmark_for }
 import ./rules/burrow { ticks_per_second }
 import ./rules/chase { Chase }
 import ./rules/hike { Hike, HikeNumber, Refusal }
@@ -40,6 +42,9 @@ var grips = Set<Grip>()
 // Before a chase and in a pause, the card can be folded away to show the whole burrow.
 pub var is_card_folded = false
 
+// The page opened into a kept hike, and the player hasn't gone on with it yet.
+pub var is_back = false
+
 pub live is_reeling = @phase == :playing and not @grips.is_empty()
 
 // The stretches to patch. This is none unless a hike is between two chases.
@@ -52,16 +57,32 @@ pub fn best_in(plan: Plan) -> Best? { @records.value.burrows.get(plan.name) }
 
 pub fn best_on(number: HikeNumber) -> Entry { @hike_records.value.entry(number) }
 
-// The page opens at this burrow.
+// The page opens at this burrow, unless a hike is kept.
 fn first_not_won() -> Int { plans.find_where(plan => best_in(plan) is none) else 0 }
+
+task open_kept_hike {
+  bookmark = keeper.kept() else return
+  @outing = :hike(bookmark.hike)
+  walk_on()
+  @is_back = true
+}
+
+// Has the browser keep the hike as it stands, or forget it if it's over.
+fn keep_hike() {
+  :hike(hike) = @outing else return
+  latest: Chase? = if @phase == :finale { @chase } else { none }
+  if bookmark_for(hike, latest) is some(bookmark) { keeper.keep(bookmark) } else { keeper.forget() }
+}
 
 // Sets up a new chase in one of the seven burrows.
 pub fn open(burrow: Int) {
+  keeper.forget()
   @outing = :burrow(burrow)
   set_up(Level(plans[burrow]), Lace())
 }
 
 pub fn open_hike(number: HikeNumber) {
+  keeper.forget()
   @outing = :hike(Hike(number))
   walk_on()
 }
@@ -86,10 +107,13 @@ fn set_up(take next: Level, take lace: Lace) {
   @chase = Chase(@level.tunnels, lace: lace)
   @phase = :ready
   @is_card_folded = false
+  @is_back = false
 }
 
 pub fn toggle_pick(stretch: Stretch) -> Refusal? {
-  if edit @outing is :hike(hike) { hike.toggle(stretch) } else { none }
+  refusal = if edit @outing is :hike(hike) { hike.toggle(stretch) } else { none }
+  if refusal is none { keep_hike() }
+  refusal
 }
 
 pub fn toggle_card() { @is_card_folded = not @is_card_folded }
@@ -103,6 +127,7 @@ pub fn begin() {
 
   if @phase is :ready | :paused { @phase = :playing }
   @is_card_folded = false
+  @is_back = false
 }
 
 pub fn pause() {
@@ -134,6 +159,7 @@ task play {
 
   @phase = :finale
   if @chase.is_won() { record_win() }
+  keep_hike()
 }
 
 fn advance(ticks: Int) {

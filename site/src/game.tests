@@ -27,7 +27,7 @@ test "a loss ends the hike, and the most burrows won are kept" {
   hike = Hike(12)
   win(tab, edit hike)
   tab.reload()
-  expect text(tab, "h2") == "1. The Front Porch"
+  expect text(tab, "h2") == "Hike 12, burrow 2 of 5"
   tab.click("Hike")
   hiking.choose(tab, "12")
   expect is_at_first_card(tab, 12) and text(tab, ".record") == "Best: 2 burrows"

@@ -1,0 +1,144 @@
+import json
+import test_tabs { BrowserTab, css, wait }
+import ./digging/hikes { burrow_of }
+import ./hiking { choose, is_at_first_card, lace_shown, open_hike, win }
+import ./patches { picks_shown }
+import ./playing { hold_space, text }
+import ./rules/chase { Chase }
+import ./rules/hike { Hike }
+import ./words { seconds }
+
+with test_tabs
+
+// What the stretches hold after `win_first_of_hike_12`.
+fn worn() -> List<Int> {
+  [98, 98, 98, 99, 98, 96, 99, 99, 99].list() + List.filled(15, 100)
+}
+
+fn win_first_of_hike_12(tab: BrowserTab) {
+  tab.click("Start")
+  wait(14.1s)
+  hold_space(tab, 600ms)
+  wait(9s)
+  expect text(tab, "h2") == "You got your boot back!" and text(tab, ".clock") == "22.1 s"
+}
+
+fn is_welcomed(tab: BrowserTab) -> Bool { text(tab, ".notice .welcome") == "Welcome back" }
+
+fn opens_as_usual(tab: BrowserTab) -> Bool {
+  tab.reload()
+  text(tab, "h2") == "1. The Front Porch" and not is_welcomed(tab)
+}
+
+test "a reload carries on with the lace and the picks, until the hike is lost" {
+  set_time_limit(300s)
+  tab = open_hike(12)
+  win_first_of_hike_12(tab)
+  tab.reload()
+  wait(2s)
+  expect text(tab, "h2") == "Hike 12, burrow 2 of 5" and is_welcomed(tab)
+  expect text(tab, ".clock") == "0.0 s"
+  expect lace_shown(tab) == worn() and picks_shown(tab) == [1, 2, 6]
+
+  tab.click("Patch stretch 2")
+  tab.click("Patch stretch 3")
+  tab.reload()
+  tab.reload()
+  expect lace_shown(tab) == worn() and picks_shown(tab) == [1, 3, 6] and is_welcomed(tab)
+
+  // The clock only shows tenths, so the exact time comes from the rules and what was kept.
+  kept = json.decode<Bookmark>(tab.stored(:local, "kept_hike") else "")
+  var chase = Chase(burrow_of(12, 1).tunnels, lace: kept.hike.patched_lace())
+  while chase.outcome is none { chase.tick(true) }
+  expect chase.outcome is some(:snapped(2)) and chase.ticks == 213
+
+  tab.key_down("space")
+  expect lace_shown(tab)[..6] == [100, 98, 100, 99, 98, 100]
+  wait(4s)
+  tab.key_up("space")
+  expect text(tab, ".clock") == "2.2 s" and text(tab, ".notice p").starts_with("Stretch 2 could")
+  expect text(tab, ".whereabouts") == "Hike 12, burrow 2 of 5. You won 1 of 5."
+
+  expect opens_as_usual(tab)
+  tab.click("Hike")
+  choose(tab, "12")
+  expect is_at_first_card(tab, 12) and text(tab, ".record") == "Best: 1 burrow"
+  expect not is_welcomed(tab)
+}
+
+test "reloads and waits add nothing to a hike's time, and a finished hike is forgotten" {
+  set_time_limit(300s)
+  tab = open_hike(1)
+  var hike = Hike(1)
+  win(tab, edit hike)
+  for burrow in 2..=5 {
+    tab.reload()
+    tab.set_frame_rate(1)
+    wait(1m)
+    tab.set_frame_rate(10)
+    expect text(tab, "h2") == "Hike 1, burrow {burrow} of 5" and is_welcomed(tab)
+    win(tab, edit hike)
+  }
+
+  expect text(tab, ".notice [role=status]") == "The five chases took {seconds(hike.ticks)} in all."
+  expect opens_as_usual(tab)
+  tab.click("Hike")
+  expect is_at_first_card(tab, 2)
+}
+
+test "a hike is forgotten however it's left, whether or not the page was reloaded into it" {
+  set_time_limit(300s)
+  tab = open_hike(12)
+  way = each("r", "Start again", "Hike", "Burrow 4: The Sump")
+  for is_reloaded in [false, true] {
+    win_first_of_hike_12(tab)
+    if is_reloaded { tab.reload() }
+    if way == "r" { tab.press(way) } else { tab.click(way) }
+    expect not is_welcomed(tab) and opens_as_usual(tab)
+    tab.click("Hike")
+    choose(tab, "12")
+    expect text(tab, ".record") == "Best: 1 burrow"
+  }
+}
+
+test "a hike isn't kept before its first win" {
+  tab = open_hike(412)
+  if each(false, true) { hold_space(tab, 1.5s) }
+  expect opens_as_usual(tab) and tab.stored_keys(:local).is_empty()
+}
+
+test "a kept hike that can't be read leaves the stars and the records as they were" {
+  set_time_limit(300s)
+  tab = open_hike(12)
+  tab.store(:local, "records", `{"burrows":{"The Sump":{"stars":2,"ticks":9000}}}`)
+  tab.store(:local, "hikes", `{"hikes":[[12,{"wins":2}]]}`)
+  win_first_of_hike_12(tab)
+  expect tab.stored(:local, "kept_hike") is not none
+  tab.store(:local, "kept_hike", "junk")
+  expect opens_as_usual(tab)
+  expect tab.attribute("Burrow 4: The Sump", "aria-description") == "2 of 3 stars"
+  tab.click("Hike")
+  choose(tab, "12")
+  expect text(tab, ".record") == "Best: 2 burrows"
+
+  // The next win is kept in its place.
+  win_first_of_hike_12(tab)
+  tab.reload()
+  expect is_welcomed(tab)
+}
+
+test "a full storage doesn't put a notice over the reel, or stop a hike from being forgotten" {
+  set_time_limit(300s)
+  tab = open_hike(12)
+  win_first_of_hike_12(tab)
+  tab.click("Next burrow")
+  tab.set_storage_full(true)
+  tab.click("Patch stretch 2")
+  hold_space(tab, 4s)
+  expect text(tab, "h2") == "Snap!" and not tab.is_visible("Dismiss")
+  expect opens_as_usual(tab)
+
+  // This is the notice, for a setting that can't be saved.
+  tab.press("m")
+  expect tab.is_visible("Dismiss")
+}
