@@ -88,7 +88,7 @@ view Onward(children: view(), on.go) {
 
 pub view Paused() {
   <Card title="Paused">
-    <p>{game.level.plan.hint}</p>
+    <p><Welcome/>{game.level.plan.hint}</p>
     if game.outing is :hike(_) { <p class="whereabouts">{game.level.plan.name}</p> }
     <Onward on.go={game.begin()}>"Resume"</Onward>
   </Card>

@@ -51,7 +51,7 @@ pub fn release_key(event: KeyEvent) {
 // A key that's let go in another window is never reported, so leaving lets go of everything.
 task pause_when_away {
   loop {
-    await Window.wait_for(["blur", "visibilitychange"])
+    await Window.wait_for(["blur", "visibilitychange", "pagehide"])
     game.pause()
   }
 }

@@ -22,6 +22,8 @@ const longest_frame_ms = 100.0
 // The ending plays for this long before its card appears.
 const finale_time = 1400ms
 
+const time_between_saves = 1s
+
 pub type Phase = ready | playing | paused | finale | over
 
 // The reel turns for as long as any key or pointer is holding it.
@@ -62,15 +64,22 @@ fn first_not_won() -> Int { plans.find_where(plan => best_in(plan) is none) else
 
 task open_kept_hike {
   bookmark = keeper.kept() else return
+  reached = burrow_of(bookmark.hike.number, bookmark.hike.wins)
+  if not bookmark.fits(reached.tunnels) { return }
+
   @outing = :hike(bookmark.hike)
-  walk_on()
+  set_up(reached, bookmark.hike.lace)
   @is_back = true
+  if bookmark.chase is some(under_way) {
+    @chase = under_way
+    @phase = :paused
+  }
 }
 
 // Has the browser keep the hike as it stands, or forget it if it's over.
 fn keep_hike() {
   :hike(hike) = @outing else return
-  latest: Chase? = if @phase == :finale { @chase } else { none }
+  latest: Chase? = if @phase == :ready { none } else { @chase }
   if bookmark_for(hike, latest) is some(bookmark) { keeper.keep(bookmark) } else { keeper.forget() }
 }
 
@@ -132,7 +141,9 @@ pub fn begin() {
 
 pub fn pause() {
   @grips = Set<Grip>()
-  if @phase == :playing { @phase = :paused }
+  if @phase != :playing { return }
+  @phase = :paused
+  keep_hike()
 }
 
 pub fn hold(grip: Grip) {
@@ -160,6 +171,16 @@ task play {
   @phase = :finale
   if @chase.is_won() { record_win() }
   keep_hike()
+}
+
+// Leaving the page pauses the chase, which keeps it. This is for a page that dies with no warning.
+task keep_while_playing {
+  run while @phase == :playing
+
+  loop {
+    keep_hike()
+    await sleep(time_between_saves)
+  }
 }
 
 fn advance(ticks: Int) {

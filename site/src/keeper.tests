@@ -1,11 +1,13 @@
 import json
 import test_tabs { BrowserTab, css, wait }
 import ./digging/hikes { burrow_of }
-import ./hiking { choose, is_at_first_card, lace_shown, open_hike, win }
+import ./digging/rambler { find_win }
+import ./hiking { choose, holding, is_at_first_card, lace_shown, open_hike, win }
 import ./patches { picks_shown }
-import ./playing { hold_space, text }
+import ./playing { hold_space, is_reeling, strength, tension, text }
+import ./rules/bookmark { bookmark_for }
 import ./rules/chase { Chase }
-import ./rules/hike { Hike }
+import ./rules/hike { Hike, win_leaving }
 import ./words { seconds }
 
 with test_tabs
@@ -141,4 +143,119 @@ test "a full storage doesn't put a notice over the reel, or stop a hike from bei
   // This is the notice, for a setting that can't be saved.
   tab.press("m")
   expect tab.is_visible("Dismiss")
+}
+
+fn open_second_burrow() -> BrowserTab {
+  tab = open_hike(12)
+  win_first_of_hike_12(tab)
+  tab.click("Next burrow")
+  tab
+}
+
+fn gauges(tab: BrowserTab) -> (Text, Int, Int, List<Int>) {
+  (text(tab, ".clock"), tension(tab), strength(tab), lace_shown(tab))
+}
+
+test "a chase that's under way comes back paused, with all of its wear and none of the time away" {
+  set_time_limit(300s)
+  tab = open_second_burrow()
+  tab.click("Start")
+  wait(4s)
+  tab.key_down("space")
+  wait(700ms)
+  before = gauges(tab)
+  expect before.0 == "4.7 s" and before.1 > 0 and before.3[0] < 100
+
+  match each("reload", "pause", "call", "reopen") {
+    "pause" => tab.press("p")
+    "call" => tab.hide()
+    "reopen" => tab.visit("/")
+    else => {}
+  }
+
+  tab.reload()
+  tab.show()
+  wait(3s)
+  expect text(tab, "h2") == "Paused" and text(tab, ".whereabouts") == "Hike 12, burrow 2 of 5"
+  expect is_welcomed(tab) and gauges(tab) == before
+  expect not is_reeling(tab) and tab.count(css(".lace button")) == 0
+
+  tab.click("Resume")
+  expect gauges(tab) == before
+  wait(500ms)
+  tab.press("p")
+  expect text(tab, ".clock") == "5.2 s" and not is_welcomed(tab)
+}
+
+test "a reload can't take back the patches, or a loss whose card hasn't come yet" {
+  set_time_limit(300s)
+  tab = open_second_burrow()
+  tab.click("Start")
+  tab.reload()
+  expect text(tab, "h2") == "Paused" and lace_shown(tab)[..6] == [100, 100, 98, 99, 98, 100]
+
+  hold_space(tab, 2.5s)
+  expect tab.count(css(".notice")) == 0 and opens_as_usual(tab)
+}
+
+test "a win counts before its card comes" {
+  set_time_limit(300s)
+  tab = open_hike(12)
+  tab.click("Start")
+  wait(14.1s)
+  hold_space(tab, 600ms)
+  wait(7.5s)
+  expect tab.count(css(".notice")) == 0
+  tab.reload()
+  expect text(tab, "h2") == "Hike 12, burrow 2 of 5" and lace_shown(tab) == worn()
+}
+
+test "a page that dies loses less than a second, and a chase in other tunnels isn't opened" {
+  set_time_limit(300s)
+  tab = open_second_burrow()
+  tab.click("Start")
+  wait(3.5s)
+  saved = tab.stored(:local, "kept_hike") else ""
+  expect json.decode<Bookmark>(saved).chase is some(chase) and 250 < chase.ticks <= 350
+
+  tab.press("p")
+  tab.store(:local, "kept_hike", saved.replace(`"number":12`, `"number":13`))
+  expect opens_as_usual(tab)
+}
+
+test "reloads all through a chase leave its end as it would have been, to the tick" {
+  set_time_limit(300s)
+  tab = open_hike(12)
+  var hike = Hike(12)
+  win(tab, edit hike)
+  chase = Chase(burrow_of(12, 1).tunnels, lace: hike.patched_lace())
+  won = find_win(chase, 30) else panic("the stand-in wins hike 12")
+  for turns in won.turns.chunks_by(is_reeling => is_reeling) {
+    tab.reload()
+    tab.click(css("#onward"))
+    if turns[0] { hold_space(tab, 300ms * turns.size) } else { wait(300ms * turns.size) }
+  }
+
+  hike.add_win(won.chase)
+  kept = json.decode<Bookmark>(tab.stored(:local, "kept_hike") else "")
+  expect kept.hike == hike and kept.chase is none
+}
+
+// Here the page has the most to check as it reads the chase.
+test "a chase comes back with the marmot at the back of a dead end" {
+  var hike = Hike(12)
+  hike.add_win(win_leaving([66, 85, 73, 85, 91]))
+  var chase = Chase(burrow_of(12, 1).tunnels, lace: hike.patched_lace())
+  while chase.outcome is none and not chase.trail.has_reached(:dead_end) {
+    is_near_fork = chase.trail.length > chase.burrow[0].length - 4000 and chase.trail.legs.size == 1
+    chase.tick(is_near_fork and chase.marmot.mood == :sprinting and chase.tension < 4000)
+  }
+
+  expect chase.trail.has_reached(:dead_end)
+
+  tab = open_hike(412)
+  tab.store(:local, "kept_hike", json.encode(bookmark_for(hike, chase)))
+  tab.reload()
+  expect text(tab, "h2") == "Paused" and text(tab, ".clock") == seconds(chase.ticks)
+  expect lace_shown(tab) == holding(chase.lace)
 }

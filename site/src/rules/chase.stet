@@ -30,6 +30,7 @@ pub type Chase {
   pub readonly ticks: Int,
   pub readonly outcome: Outcome?,
 }
+  // The page tests these claims as it reads a kept chase, so they use patterns, as `is_won` does.
   claim @ticks >= 0
   // The lace runs from the entrance, through this burrow's tunnels.
   claim @burrow.size > 0 and @trail.legs[0].tunnel == @burrow[0]
@@ -48,14 +49,14 @@ pub type Chase {
   // The boot is never hauled out by the entrance.
   claim @trail.length >= min(head_start, @burrow[0].length)
   // The boot only comes back by an exit.
-  claim if @outcome == some(:boot_back) {
+  claim if @outcome is some(:boot_back) {
     @trail.is_at_end() and @trail.tip().tunnel.ending == :exit
   }
   // It's only lost to a den in a den, and the reel is only empty once all of the lace is out.
-  claim if @outcome == some(:reached_den) {
+  claim if @outcome is some(:reached_den) {
     @trail.is_at_end() and @trail.tip().tunnel.ending == :den
   }
-  claim if @outcome == some(:out_of_lace) { @trail.length >= lace_length }
+  claim if @outcome is some(:out_of_lace) { @trail.length >= lace_length }
   // No chase goes on with more lace out than there is, or from an exit or a den.
   claim if @outcome is none | some(:stuck) { @trail.length < lace_length }
   claim if @outcome is none and @ticks > 0 and @trail.is_at_end() {
@@ -64,7 +65,7 @@ pub type Chase {
   // A marmot sits tight at the back of a dead end.
   claim if @ticks > 0 and @trail.has_reached(:dead_end) { @marmot.mood == :resting }
   // It's only stuck in a hopeless dead end, and no chase goes on from one.
-  claim if @outcome == some(:stuck) { @ticks > 0 and is_hopeless(@trail, @lace, @marmot) }
+  claim if @outcome is some(:stuck) { @ticks > 0 and is_hopeless(@trail, @lace, @marmot) }
   claim if @outcome is none and @ticks > 0 { not is_hopeless(@trail, @lace, @marmot) }
   // A marmot that has come out always gives up the boot, unless the lace snapped as it did.
   claim if @ticks > 0 and @trail.is_at_end() and @trail.tip().tunnel.ending == :exit {
