@@ -1,10 +1,10 @@
 import json
-import test_tabs { BrowserTab, css, wait }
+import test_tabs { BrowserTab, css, open_tab, wait }
 import ./digging/hikes { burrow_of }
 import ./digging/rambler { find_win }
 import ./hiking { choose, holding, is_at_first_card, lace_shown, open_hike, win }
 import ./patches { picks_shown }
-import ./playing { hold_space, is_reeling, strength, tension, text }
+import ./playing { hold_space, is_reeling, open_game, strength, tension, text }
 import ./rules/bookmark { bookmark_for }
 import ./rules/chase { Chase }
 import ./rules/hike { Hike, win_leaving }
@@ -258,4 +258,43 @@ test "a chase comes back with the marmot at the back of a dead end" {
   tab.reload()
   expect text(tab, "h2") == "Paused" and text(tab, ".clock") == seconds(chase.ticks)
   expect lace_shown(tab) == holding(chase.lace)
+}
+
+test "the browser's keys for a reload aren't taken for R, and the help doesn't end the welcome" {
+  set_time_limit(300s)
+  tab = open_second_burrow()
+  for keys in ["ctrl+r", "meta+r", "ctrl+shift+r"] { tab.press(keys) }
+  tab.reload()
+  tab.press("h")
+  tab.click("Got it")
+  expect text(tab, "h2") == "Hike 12, burrow 2 of 5" and is_welcomed(tab)
+}
+
+test "of several tabs, the last to play is kept, and each only forgets the hike that it's on" {
+  set_time_limit(300s)
+  bystander = open_game()
+  bystander.resize(400, 600)
+  first = open_second_burrow()
+  bystander.click("Burrow 4: The Sump")
+  bystander.click("Hike")
+  choose(bystander, "12")
+  hold_space(bystander, 4s)
+  bystander.press("r")
+
+  second = open_tab("/")
+  second.resize(400, 600)
+  expect text(second, "h2") == "Hike 12, burrow 2 of 5" and is_welcomed(second)
+
+  choose(bystander, "14")
+  var hike = Hike(14)
+  win(bystander, edit hike)
+  expect text(first, "h2") == "Hike 12, burrow 2 of 5" and lace_shown(first) == worn()
+  first.press("r")
+  second.press("r")
+  first.reload()
+  expect text(first, "h2") == "Hike 14, burrow 2 of 5" and lace_shown(first) == holding(hike.lace)
+
+  first.click("Hike")
+  expect opens_as_usual(second)
+  expect first.stored(:local, "hikes") == `{"hikes":[[12,{"wins":1}],[14,{"wins":1}]]}`
 }
