@@ -72,7 +72,7 @@ p { margin: 0; font-size: 0.95rem; line-height: 1.35 }
 }
 
 @media (max-width: 720px) and (max-height: 350px) {
-  .notice { bottom: 3px }
+  .notice { bottom: 3px; padding-block: 6px 9px }
   .buttons { margin-top: 4px }
   .buttons .primary { height: 32px; min-height: 0 }
 }

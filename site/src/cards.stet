@@ -49,7 +49,7 @@ view HikeBriefing(hike: Hike) {
   </Card>
 }
 
-// This shares a line, since a phone on its side has no room for another.
+// This begins a paragraph, since a small screen has little room for another.
 view Welcome() {
   if game.is_back { <b class="welcome">"Welcome back"</b> ". " }
 }

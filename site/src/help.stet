@@ -35,6 +35,11 @@ pub view Help(on.close) {
       "A hike is five new burrows on one lace, and any loss ends it. Between chases you can patch "
       "three stretches. Pick them under the picture, with a click, a tap, or Tab and Enter."
     </p>
+    <p>
+      "From its first win on, the browser keeps your hike, so you can reload or come back later "
+      "and carry on. Time away doesn't count. The hike is forgotten when it's finished or lost, "
+      "or if you leave it by R, “Start again”, “Hike” or one of the seven burrows."
+    </p>
     <div class="wide-only"><shortcuts.Sheet commands={controls.commands}/></div>
     <footer><button class="primary" on.click={on.close()}>"Got it"</button></footer>
   </dialog.Dialog>

@@ -17,7 +17,7 @@ fn worn() -> List<Int> {
   [98, 98, 98, 99, 98, 96, 99, 99, 99].list() + List.filled(15, 100)
 }
 
-fn win_first_of_hike_12(tab: BrowserTab) {
+pub fn win_first_of_hike_12(tab: BrowserTab) {
   tab.click("Start")
   wait(14.1s)
   hold_space(tab, 600ms)
@@ -25,7 +25,7 @@ fn win_first_of_hike_12(tab: BrowserTab) {
   expect text(tab, "h2") == "You got your boot back!" and text(tab, ".clock") == "22.1 s"
 }
 
-fn is_welcomed(tab: BrowserTab) -> Bool { text(tab, ".notice .welcome") == "Welcome back" }
+pub fn is_welcomed(tab: BrowserTab) -> Bool { text(tab, ".notice .welcome") == "Welcome back" }
 
 fn opens_as_usual(tab: BrowserTab) -> Bool {
   tab.reload()

@@ -3,6 +3,7 @@ import test_tabs { BoundingBox, BrowserTab, TestColor, css, wait }
 import ./digging/hikes { burrow_of }
 import ./geometry/vector { Vector, xy }
 import ./hiking
+import ./keeper { is_welcomed, win_first_of_hike_12 }
 import ./levels/level { Level }
 import ./levels/plans { plans }
 import ./patches { picks_shown }
@@ -238,5 +239,27 @@ test "hike 999 fits each phone to its end, and its patches can be picked by fing
 
   hold_space(tab, 4s)
   expect text(tab, "h2") == "Snap!"
+  check_card_fits(tab)
+}
+
+test "the cards that welcome a player back fit each phone, and a finger can still pick" {
+  set_time_limit(300s)
+  tab = hiking.open_hike(12)
+  win_first_of_hike_12(tab)
+  tab.reload()
+  check_card_fits(tab)
+  for (width, height) in phones {
+    check_targets(tab, width, height)
+    tab.tap("Patch stretch 2")
+    tab.tap("Patch stretch 3")
+    expect picks_shown(tab) == [1, 3, 6]
+    tab.tap("Patch stretch 3")
+    tab.tap("Patch stretch 2")
+    expect is_welcomed(tab) and text(tab, ".clock") == "0.0 s"
+  }
+
+  hold_space(tab, 500ms)
+  tab.reload()
+  expect text(tab, "h2") == "Paused" and is_welcomed(tab)
   check_card_fits(tab)
 }
