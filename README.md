@@ -89,6 +89,9 @@ where it was, since starting it over would take away wear without a patch, and u
 And each tab plays its own copy of a hike. The one that was played last is kept, and a tab only
 forgets the hike that it's on.
 
+A hike is saved at each win, pick, start and pause, as the page is left, and every second of a chase.
+If the browser crashes or its storage is full, the hike comes back as it was last saved.
+
 These must always hold:
 
 - Every hike can be finished with the patches as offered, by a player who leaves a quarter of a
@@ -148,9 +151,13 @@ that return, and don't rule out a panic.
   and can always be taken back. Picking changes no wear, and no other pick.
 - **Records only improve.** Adding a hike keeps the most wins and the better time, and leaves other
   hikes alone. Only five wins give a time. The hike that's offered is the lowest with no time, or 1.
+- **What's kept is the hike as it stood.** There's something to keep just when a hike has one to four
+  wins and isn't lost. That's its lace, picks and time, and all of any chase that's under way. The
+  saved text reads back as the same hike and chase.
 
 That the page calls these at the right moments is only tested: that it patches once, as a chase
-starts, that it records each win at once, and that it gives the seven a new lace.
+starts, that it records each win at once, that it gives the seven a new lace, and that it saves,
+opens and forgets the kept hike when it should.
 
 ### Proved of what the player is told
 
@@ -197,6 +204,8 @@ short of its wording. They all assume that Stet's pages behave as its experiment
 - Each of the seven can be won, and with three stars, by a stand-in player that decides four to ten
   times a second. None is won by doing nothing, or by holding on.
 - The gauges, the cards, the help, the controls, the clock, a hike's number and the saved results.
+- That reloads add nothing to a hike's time and change nothing in a chase, that the stars and records
+  outlast a hike that's kept, forgotten or unreadable, and what happens with several tabs.
 - That the dashboard fits phones from 320 by 560 up, either way round. On six of them, that one press
   shows all of each of the seven, and of hike 999's last burrow, with nothing over it and the clock
   stopped. That a stretch to pick is at least 24 pixels each way.
@@ -221,6 +230,7 @@ It's all in site/src.
 | geometry/ | Vectors and curves |
 | picture/ | All that's drawn on the canvas. Start at scene.stet. strands.stet and signposts.stet lay out the lace and the signs without a canvas, so that tests can measure them |
 | game.stet, controls.stet | The page's state, and the keys and pointers that change it |
+| keeper.stet | The kept hike's place in the browser's storage. rules/bookmark.stet says what's kept, which makes a hike and a chase saved types |
 | sound.stet, speaker.stet | The sounds, and the port that plays them |
 | The other files | The views |
 

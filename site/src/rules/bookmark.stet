@@ -20,11 +20,10 @@ pub fn bookmark_for(hike: Hike, latest: Chase?) -> Bookmark? {
   claim if result is some(kept) { identical(kept.hike, hike) }
 
   // A chase that's under way is kept whole, so a reload can't undo its wear or its time.
-  claim if result is some(kept) and latest is some(chase) and chase.outcome is none {
-    identical(kept.chase, latest)
+  spec is_under_way = latest is some(chase) and chase.outcome is none
+  claim if result is some(kept) {
+    if is_under_way { identical(kept.chase, latest) } else { kept.chase is none }
   }
-
-  claim if result is some(kept) and latest is none { kept.chase is none }
 
   if hike.wins == 0 or hike.is_finished() { return none }
   match latest?.outcome {
