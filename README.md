@@ -38,8 +38,9 @@ The chase is lost as soon as the marmot is at the back of a dead end, and the la
 30 and can't move it. A lace that holds 30 or more plays on, however hard the haul.
 
 On a small screen, the card before a chase or in a pause can be folded away to see the whole burrow.
-The lace and its tags never cover a sign's words. While the browser has the sound suspended, each
-press or release asks it to resume, and nothing is played or saved up.
+The lace and its tags never cover a sign's words, though the marmot and a warning's red ring can.
+While the browser has the sound suspended, each press or release asks it to resume, and nothing is
+played or saved up.
 
 A win earns a star, with one more for speed and one for sparing the lace. The browser keeps your
 best results.
@@ -104,14 +105,23 @@ These must always hold:
 
 ## The rules that it keeps
 
+All of the proofs share three gaps:
+
+- They don't rule out a panic, and they assume that Stet's experimental pages run the code as it's
+  written.
+- That the page uses each rule at the right moment is only tested. For instance, it has to patch
+  once as a chase starts, record each win at once, give the seven a new lace, and save, open and
+  forget the kept hike when it should.
+- They don't say that the browser holds on to what's saved. A browser that's killed can lose about
+  a minute of saves, including wins and records, and an old tab can replace the kept hike.
+
 ### Proved of a chase
 
-These hold for every tick, in any burrow and whatever the player does. The proofs are about calls
-that return, and don't rule out a panic.
+These hold in any burrow, whatever the player does. A tick is a hundredth of a second.
 
 - **The lace follows the tunnels that were traveled.** Its route is an unbroken chain of the
-  burrow's tunnels, from the entrance to the boot. It gains a tunnel just when the marmot runs at a
-  way on from the end of the last one, and loses one just when it's hauled out of that one's start.
+  burrow's tunnels, from the entrance to the boot. It gains a tunnel just when the marmot runs into
+  it, and loses one just when the marmot is hauled back out of it.
 - **The boot never jumps.** In a tick it goes at most 1.05 pixels forward or 1.3 back. It only goes
   forward in a sprint, and only back under more tension than the marmot's pull, which is at least
   20. It does go at the marmot's pace, unless it meets a tunnel's end or wedges by the entrance. The
@@ -120,8 +130,8 @@ that return, and don't rule out a panic.
   out a tunnel's direction from a burrow's drawing is only tested.
 - **Wear stays with its own stretch,** and each hundred pixels from the boot has the next number.
   Wear never heals. A stretch only gains any while it's on a rock, and always does if it slides over
-  one, until it's worn through. Each rock on it takes the same toll, which is never less for a
-  harder pull over the same distance. The size of that toll is only tested.
+  one, until it's worn through. Every rock wears it alike, and a harder pull over the same distance
+  never wears it less. The amount of wear is only tested.
 - **Only an overloaded stretch snaps.** A stretch that snapped was off the reel, under more tension
   than it holds, and a chase never goes on with such a stretch. Reeling tightens a slack lace,
   letting go slackens it, and a lace with no tension never snaps.
@@ -131,11 +141,10 @@ that return, and don't rule out a panic.
 - **A chase ends when it should.** The boot only comes back by an exit, and always does there unless
   the lace snaps. It's only lost to a den in a den, or to an empty reel with all of the lace out, and
   no chase goes on from either. Nothing changes once it's over.
-- **It's only called stuck when it can't be won.** That's at the back of a dead end, when a stretch
-  that's out holds less than 30 and can't move the marmot, and no chase goes on from there. If one
-  did, each tick would snap the lace or leave it stuck. A stretch that's out by a fiftieth of a pixel
-  or less doesn't count, since a jerk can bring it back in. It's tested that no dead end in the seven
-  burrows or in any hike leaves one there.
+- **It's only called stuck when it can't be won.** A chase ends as stuck at the back of a dead end,
+  once a stretch that's off the reel holds less than 30 and can't move the marmot. Playing on could
+  only snap the lace or leave it stuck. A stretch has to be over a fiftieth of a pixel off the reel
+  to count, and it's tested that this makes no difference in the seven or in any hike.
 - **Stars are earned.** Only a win gets any, with one more for each goal that it meets. Adding a win
   to the records keeps the better stars and the better time, and leaves other burrows alone.
 
@@ -146,41 +155,39 @@ that return, and don't rule out a panic.
   it's given, a fresh marmot and no tension.
 - **A patch only mends what's picked.** The lace for the next chase has the picked stretches new and
   the rest as they were, and never more than three are changed.
-- **The picks are fair.** After a win, a worn stretch is only passed over for three that are more
-  worn, or as worn and lower. A pick is refused just when it's a fourth or its stretch has no wear,
-  and can always be taken back. Picking changes no wear, and no other pick.
-- **Records only improve.** Adding a hike keeps the most wins and the better time, and leaves other
-  hikes alone. Only five wins give a time. The hike that's offered is the lowest with no time, or 1.
-- **What's kept is the hike as it stood.** There's something to keep just when a hike has one to four
-  wins and isn't lost. That's its lace, picks and time, and all of any chase that's under way. The
-  saved text reads back as the same hike and chase.
-
-That the page calls these at the right moments is only tested: that it patches once, as a chase
-starts, that it records each win at once, that it gives the seven a new lace, and that it saves,
-opens and forgets the kept hike when it should.
+- **The picks are fair.** After a win, the three most worn stretches start out picked, and the lower
+  number wins a tie. A pick is refused just when it's a fourth or its stretch has no wear, and can
+  always be taken back. Picking changes no wear, and no other pick.
+- **A new result never worsens a record.** It keeps the most wins and the better time, and leaves
+  other hikes alone. Only five wins give a time. The hike that's offered is the lowest with no time,
+  or 1.
+- **A save has the whole hike.** There's something to save just when a hike has one to four wins and
+  isn't lost. The save has its lace, picks and time, and all of any chase that's under way, and its
+  text reads back as the same hike and chase.
 
 ### Proved of what the player is told
 
 - **No sign lies.** Whenever a sign's words are true at its fork, the marmot takes the way that the
   sign is for. A sign is lit just while its words are true, and the arrows only go down its way.
-  Its words are written on top of the lace and its tags. Finding the next fork, and hanging each
-  sign in its way, are only tested.
+  Its words are written on top of the lace and its tags, apart from the tag that a warning rings.
+  Hanging each sign in the right tunnel is only tested.
 - **The lace is painted as it's laid out.** Each stretch is drawn through all of its points, in the
   color for its own wear, and each tag has its own stretch's number. Laying those points and tags
   along the tunnels is only tested. A stretch that the advice warns of has its number ringed, on top
   of the marmot. A snap is labeled with the stretch that snapped.
-- **The advice is true.** What it foretells at a fork is what the marmot would do there, and it never
-  mistakes an exit, a den or a dead end for another. It warns whenever there's tension within 15
-  points of what a stretch holds. That counts the lace that's out, and the next stretch on the reel
-  unless the marmot is resting. It warns sooner just when its rehearsal of holding on for 0.34 s
-  overloads such a stretch, and never with more than 35 points to spare. It names the stretch.
+- **The advice is true.** What it foretells at a fork is what the marmot would do if it were there
+  now, and it never mistakes an exit, a den or a dead end for another.
+- **There's a warning whenever a stretch is close to snapping,** and it names such a stretch. Close
+  means that there's tension within 15 points of what it holds. That counts the lace that's out, and
+  the next stretch on the reel unless the marmot is resting. A warning comes sooner if the game works
+  out that holding on for 0.34 s would snap the stretch, but never with more than 35 points to spare.
+  Working that out is only tested.
 - **A warning comes before a snap,** unless the lace had no tension a tick earlier, or the stretch
-  lost over 10 points in that tick. That it comes in time to let go is only tested, as is the
-  rehearsal.
+  lost over 10 points in that tick. That it comes in time to let go is only tested.
 
-The proofs about painting stop at the calls to picture/pen.stet. They don't cover which chase the
-page passes in, what the pen does, or what else is painted over it. Those about the advice stop
-short of its wording. They all assume that Stet's pages behave as its experimental model says.
+The signs and the advice both depend on finding the next fork, exit, den or dead end on the marmot's
+way, and that's only tested. So is the advice's wording. The proofs about painting say what the game
+asks to have drawn, and not how that looks or what else is painted over it.
 
 ### Only tested
 
