@@ -10,6 +10,7 @@ has only been tried in Chromium.
     stet run --watch    # serves it at http://127.0.0.1:8080 (needs Node 22.15 or later)
     stet prove          # proves the rules
     stet test           # runs the tests, some of them in Chromium
+    stet test --scripts # also runs those in test/, which kill and crash a real Chromium
     stet release        # writes the site to site/dist
 
 ## How to play
@@ -91,7 +92,12 @@ And each tab plays its own copy of a hike. The one that was played last is kept,
 forgets the hike that it's on.
 
 A hike is saved at each win, pick, start and pause, as the page is left, and every second of a chase.
-If the browser crashes or its storage is full, the hike comes back as it was last saved.
+If the storage is full, the hike comes back as it was last saved.
+
+Stars, times, records and the kept hike outlast a browser that's killed 5 s or more after they were
+saved, and a hike that was forgotten that long before stays forgotten. The page takes a moment to get
+them back as it opens. If it had opened with the wrong hike, it then shows the right one, and drops
+any presses from that moment. It saves nothing until then, or for 10 s if the browser doesn't answer.
 
 These must always hold:
 
@@ -112,8 +118,8 @@ All of the proofs share three gaps:
 - That the page uses each rule at the right moment is only tested. For instance, it has to patch
   once as a chase starts, record each win at once, give the seven a new lace, and save, open and
   forget the kept hike when it should.
-- They don't say that the browser holds on to what's saved. A browser that's killed can lose about
-  a minute of saves, including wins and records, and an old tab can replace the kept hike.
+- They don't say that the browser holds on to what's saved. That's only tested, and an old tab can
+  replace the kept hike.
 
 ### Proved of a chase
 
@@ -161,6 +167,8 @@ These hold in any burrow, whatever the player does. A tick is a hundredth of a s
 - **A new result never worsens a record.** It keeps the most wins and the better time, and leaves
   other hikes alone. Only five wins give a time. The hike that's offered is the lowest with no time,
   or 1.
+- **Older results still count.** Merging an older version's stars and records with newer ones loses
+  no star, win or best time from either.
 - **A save has the whole hike.** There's something to save just when a hike has one to four wins and
   isn't lost. The save has its lace, picks and time, and all of any chase that's under way, and its
   text reads back as the same hike and chase.
@@ -213,6 +221,8 @@ asks to have drawn, and not how that looks or what else is painted over it.
 - The gauges, the cards, the help, the controls, the clock, a hike's number and the saved results.
 - That reloads add nothing to a hike's time and change nothing in a chase, that the stars and records
   outlast a hike that's kept, forgotten or unreadable, and what happens with several tabs.
+- That saves outlast a kill, by killing a real Chromium, also with its storage slow to answer. That
+  every kind of save is out of a kill's reach, and that older versions' saves load.
 - That the dashboard fits phones from 320 by 560 up, either way round. On six of them, that one press
   shows all of each of the seven, and of hike 999's last burrow, with nothing over it and the clock
   stopped. That a stretch to pick is at least 24 pixels each way.
@@ -227,7 +237,7 @@ once, the slowest of the 4,995 burrows took 0.18 s as JavaScript, on a desktop p
 
 ## The code
 
-It's all in site/src.
+The game is all in site/src. test/ has the scripts, and slow/ has one that takes over two minutes.
 
 | | |
 |-|-|
@@ -237,6 +247,7 @@ It's all in site/src.
 | geometry/ | Vectors and curves |
 | picture/ | All that's drawn on the canvas. Start at scene.stet. strands.stet and signposts.stet lay out the lace and the signs without a canvas, so that tests can measure them |
 | game.stet, controls.stet | The page's state, and the keys and pointers that change it |
+| saves.stet | The stars and records in the browser's storage, and the wait for what a kill took |
 | keeper.stet | The kept hike's place in the browser's storage. rules/bookmark.stet says what's kept, which makes a hike and a chase saved types |
 | sound.stet, speaker.stet | The sounds, and the port that plays them |
 | The other files | The views |

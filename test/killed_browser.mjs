@@ -6,7 +6,7 @@ import {
   winFrontPorch,
 } from "./support/playing.mjs"
 
-await check("the stars, a hike and its record are all there after a kill", async browser => {
+check("the stars, a hike and its record are all there after a kill", async browser => {
   let tab = await browser.open()
   await winFrontPorch(tab)
   await letFirstSaveReachDisk()
@@ -22,6 +22,15 @@ await check("the stars, a hike and its record are all there after a kill", async
   await tab.shows(".record", "Best: 1 burrow")
 })
 
-await check("a hike that was left stays forgotten", browser => {
+check("a hike that was left stays forgotten", browser => {
   return checkForgottenAfter(browser, letFirstSaveReachDisk)
+})
+
+check("the page opens at the first of the seven that isn't won, after a kill too", async browser => {
+  let tab = await browser.open()
+  await letFirstSaveReachDisk()
+  await winFrontPorch(tab)
+
+  tab = await killAndReopen(browser)
+  await tab.shows("h2", "2. Short of Breath")
 })

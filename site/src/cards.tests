@@ -98,7 +98,7 @@ test "a lace that's frayed too far in The Sump's dead end loses the chase, and r
   tab = open_game()
   tab.resize(400, 500)
   records = `{"burrows":{"The Sump":{"stars":2,"ticks":9000}}}`
-  tab.store(:local, "records", records)
+  tab.store(:unsent, "records", records)
   tab.click("Burrow 4: The Sump")
   tab.click("Start")
   for (is_reeling, time) in turns_that_fray_the_lace() {
@@ -109,7 +109,7 @@ test "a lace that's frayed too far in The Sump's dead end loses the chase, and r
   expect text(tab, ".notice p") == "The lace is too frayed to haul the marmot out."
   clock = text(tab, ".clock")
   wait(1s)
-  expect text(tab, ".clock") == clock and tab.stored(:local, "records") == records
+  expect text(tab, ".clock") == clock and tab.stored(:unsent, "records") == records
   expect tab.attribute("Burrow 4: The Sump", "aria-description") == "2 of 3 stars"
 
   tab.click("Try again")

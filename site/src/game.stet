@@ -1,5 +1,4 @@
 // The page's state: which burrow is being played, how the chase stands, and who's holding the reel.
-import storage
 import ./cues { cues_between }
 import ./digging/hikes { burrow_of }
 import ./keeper
@@ -10,8 +9,9 @@ import ./rules/burrow { ticks_per_second }
 import ./rules/chase { Chase }
 import ./rules/hike { Hike, HikeNumber, Refusal }
 import ./rules/lace { Lace, Stretch }
-import ./rules/logbook { Entry, Logbook }
-import ./rules/score { Best, Records }
+import ./rules/logbook { Entry }
+import ./rules/score { Best }
+import ./saves
 import ./sound
 
 const tick_ms = 1000.0 / F64(ticks_per_second)
@@ -31,9 +31,6 @@ pub type Grip = key(Text) | pointer(Int)
 
 // One of the seven burrows, by its place in `plans`, or a hike.
 pub type Outing = burrow(Int) | hike(Hike)
-
-live records = storage.slot("records", Records {})
-live hike_records = storage.slot("hikes", Logbook {})
 
 pub var outing = Outing.burrow(first_not_won())
 pub var level = Level(plans[first_not_won()])
@@ -55,17 +52,30 @@ pub live picks: List<Stretch>? = match @outing {
   else => none
 }
 
-pub fn best_in(plan: Plan) -> Best? { @records.value.burrows.get(plan.name) }
+pub fn best_in(plan: Plan) -> Best? { saves.records.burrows.get(plan.name) }
 
-pub fn best_on(number: HikeNumber) -> Entry { @hike_records.value.entry(number) }
+pub fn best_on(number: HikeNumber) -> Entry { saves.logbook.entry(number) }
 
 // The page opens at this burrow, unless a hike is kept.
 fn first_not_won() -> Int { plans.find_where(plan => best_in(plan) is none) else 0 }
 
-task open_kept_hike {
-  bookmark = keeper.kept() else return
+// The page opens at once, and again if it turns out that a kill had taken some of its saves.
+task open_as_saved {
+  first = first_not_won()
+  _ = show_kept_hike()
+
+  had_wrong_hike = await keeper.finish_opening()
+  is_at_first = @phase == :ready and @outing == :burrow(first)
+  if had_wrong_hike or (is_at_first and first_not_won() != first) {
+    if not show_kept_hike() { show_burrow(first_not_won()) }
+  }
+}
+
+// Returns false if there's none to show.
+fn show_kept_hike() -> Bool {
+  bookmark = keeper.kept() else return false
   reached = burrow_of(bookmark.hike.number, bookmark.hike.wins)
-  if not bookmark.fits(reached.tunnels) { return }
+  if not bookmark.fits(reached.tunnels) { return false }
 
   @outing = :hike(bookmark.hike)
   set_up(reached, bookmark.hike.lace)
@@ -74,6 +84,8 @@ task open_kept_hike {
     @chase = under_way
     @phase = :paused
   }
+
+  true
 }
 
 // Has the browser keep the hike as it stands, or forget it if it's over.
@@ -86,6 +98,10 @@ fn keep_hike() {
 // Sets up a new chase in one of the seven burrows.
 pub fn open(burrow: Int) {
   keeper.forget()
+  show_burrow(burrow)
+}
+
+fn show_burrow(burrow: Int) {
   @outing = :burrow(burrow)
   set_up(Level(plans[burrow]), Lace())
 }
@@ -96,7 +112,7 @@ pub fn open_hike(number: HikeNumber) {
   walk_on()
 }
 
-pub fn open_unfinished_hike() { open_hike(@hike_records.value.lowest_unfinished()) }
+pub fn open_unfinished_hike() { open_hike(saves.logbook.lowest_unfinished()) }
 
 // Sets up the hike's next chase. Its lace isn't patched until it begins.
 pub fn walk_on() {
@@ -191,12 +207,10 @@ fn advance(ticks: Int) {
 
 fn record_win() {
   if edit @outing is :hike(hike) { hike.add_win(@chase) }
-  if @outing is :hike(hike) { @hike_records.change(it => it.add(hike)) }
+  if @outing is :hike(hike) { saves.add_hike(hike) }
 
-  name = @level.plan.name
   goals = @level.plan.goals else return
-  win = Best { stars: goals.stars(@chase), ticks: Size(@chase.ticks) }
-  @records.change(it => it.add(name, win))
+  saves.add_win(@level.plan.name, Best { stars: goals.stars(@chase), ticks: Size(@chase.ticks) })
 }
 
 task finish {

@@ -45,7 +45,7 @@ test "a finished hike gives the time of its chases alone, and Hike moves on to t
 
   expect text(tab, "h2") == "Hike finished"
   expect text(tab, ".notice [role=status]") == "The five chases took {seconds(hike.ticks)} in all."
-  expect tab.stored(:local, "records") is none
+  expect tab.stored(:unsent, "records") is none
   tab.press("r")
   expect text(tab, ".record") == "Best: 5 burrows, in {seconds(hike.ticks)}"
   tab.reload()
@@ -72,7 +72,7 @@ test "a hike leaves the seven burrows, their lace and their stars as they were" 
   set_time_limit(300s)
   tab = hiking.open_hike(1)
   saved = `{"burrows":{"The Sump":{"stars":2,"ticks":9000}}}`
-  tab.store(:local, "records", saved)
+  tab.store(:unsent, "records", saved)
   var hike = Hike(1)
   win(tab, edit hike)
   expect lace_shown(tab) != List.filled(24, 100)
@@ -80,7 +80,7 @@ test "a hike leaves the seven burrows, their lace and their stars as they were" 
 
   tab.click("Burrow 4: The Sump")
   expect tab.attribute("Burrow 4: The Sump", "aria-description") == "2 of 3 stars"
-  expect lace_shown(tab) == List.filled(24, 100) and tab.stored(:local, "records") == saved
+  expect lace_shown(tab) == List.filled(24, 100) and tab.stored(:unsent, "records") == saved
 
   // It snaps at 2.24 s, and the clock rounds up.
   tab.click("Burrow 1: The Front Porch")

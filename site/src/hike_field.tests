@@ -63,7 +63,7 @@ test "a number that's typed and then left counts too" {
 
 test "Hike opens the lowest that's unfinished, and the field follows it" {
   tab = open_hike(412)
-  tab.store(:local, "hikes", `{"hikes":[[1,{"wins":5,"ticks":16500}],[2,{"wins":4}]]}`)
+  tab.store(:unsent, "hikes", `{"hikes":[[1,{"wins":5,"ticks":16500}],[2,{"wins":4}]]}`)
   choose(tab, "x")
   tab.click("Hike")
   expect is_at_first_card(tab, 2) and tab.value("Hike number") == "2" and not is_refused(tab)

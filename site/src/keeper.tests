@@ -49,7 +49,7 @@ test "a reload carries on with the lace and the picks, until the hike is lost" {
   expect lace_shown(tab) == worn() and picks_shown(tab) == [1, 3, 6] and is_welcomed(tab)
 
   // The clock only shows tenths, so the exact time comes from the rules and what was kept.
-  kept = json.decode<Bookmark>(tab.stored(:local, "kept_hike") else "")
+  kept = json.decode<Bookmark>(tab.stored(:unsent, "kept_hike") else "")
   var chase = Chase(burrow_of(12, 1).tunnels, lace: kept.hike.patched_lace())
   while chase.outcome is none { chase.tick(true) }
   expect chase.outcome is some(:snapped(2)) and chase.ticks == 213
@@ -106,17 +106,17 @@ test "a hike is forgotten however it's left, whether or not the page was reloade
 test "a hike isn't kept before its first win" {
   tab = open_hike(412)
   if each(false, true) { hold_space(tab, 1.5s) }
-  expect opens_as_usual(tab) and tab.stored_keys(:local).is_empty()
+  expect opens_as_usual(tab) and (tab.stored_keys(:unsent) + tab.stored_keys(:local)).is_empty()
 }
 
 test "a kept hike that can't be read leaves the stars and the records as they were" {
   set_time_limit(300s)
   tab = open_hike(12)
-  tab.store(:local, "records", `{"burrows":{"The Sump":{"stars":2,"ticks":9000}}}`)
-  tab.store(:local, "hikes", `{"hikes":[[12,{"wins":2}]]}`)
+  tab.store(:unsent, "records", `{"burrows":{"The Sump":{"stars":2,"ticks":9000}}}`)
+  tab.store(:unsent, "hikes", `{"hikes":[[12,{"wins":2}]]}`)
   win_first_of_hike_12(tab)
-  expect tab.stored(:local, "kept_hike") is not none
-  tab.store(:local, "kept_hike", "junk")
+  expect tab.stored(:unsent, "kept_hike") is not none
+  tab.store(:unsent, "kept_hike", "junk")
   expect opens_as_usual(tab)
   expect tab.attribute("Burrow 4: The Sump", "aria-description") == "2 of 3 stars"
   tab.click("Hike")
@@ -215,11 +215,11 @@ test "a page that dies loses less than a second, and a chase in other tunnels is
   tab = open_second_burrow()
   tab.click("Start")
   wait(3.5s)
-  saved = tab.stored(:local, "kept_hike") else ""
+  saved = tab.stored(:unsent, "kept_hike") else ""
   expect json.decode<Bookmark>(saved).chase is some(chase) and 250 < chase.ticks <= 350
 
   tab.press("p")
-  tab.store(:local, "kept_hike", saved.replace(`"number":12`, `"number":13`))
+  tab.store(:unsent, "kept_hike", saved.replace(`"number":12`, `"number":13`))
   expect opens_as_usual(tab)
 }
 
@@ -237,7 +237,7 @@ test "reloads all through a chase leave its end as it would have been, to the ti
   }
 
   hike.add_win(won.chase)
-  kept = json.decode<Bookmark>(tab.stored(:local, "kept_hike") else "")
+  kept = json.decode<Bookmark>(tab.stored(:unsent, "kept_hike") else "")
   expect kept.hike == hike and kept.chase is none
 }
 
@@ -254,7 +254,7 @@ test "a chase comes back with the marmot at the back of a dead end" {
   expect chase.trail.has_reached(:dead_end)
 
   tab = open_hike(412)
-  tab.store(:local, "kept_hike", json.encode(bookmark_for(hike, chase)))
+  tab.store(:unsent, "kept_hike", json.encode(bookmark_for(hike, chase)))
   tab.reload()
   expect text(tab, "h2") == "Paused" and text(tab, ".clock") == seconds(chase.ticks)
   expect lace_shown(tab) == holding(chase.lace)
@@ -296,5 +296,5 @@ test "of several tabs, the last to play is kept, and each only forgets the hike 
 
   first.click("Hike")
   expect opens_as_usual(second)
-  expect first.stored(:local, "hikes") == `{"hikes":[[12,{"wins":1}],[14,{"wins":1}]]}`
+  expect first.stored(:unsent, "hikes") == `{"hikes":[[12,{"wins":1}],[14,{"wins":1}]]}`
 }

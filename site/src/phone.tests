@@ -227,7 +227,7 @@ test "hike 999 fits each phone to its end, and its patches can be picked by fing
   }
 
   // Another tab has finished it sooner, and this one hasn't heard.
-  tab.store(:local, "hikes", `{"hikes":[[999,{"wins":5,"ticks":6000}]]}`, is_heard: false)
+  tab.store(:unsent, "hikes", `{"hikes":[[999,{"wins":5,"ticks":6000}]]}`, is_heard: false)
   tab.tap("Patch stretch {offered[0]}")
   hiking.win(tab, edit hike)
   check_card_fits(tab)

@@ -106,3 +106,13 @@ test "all that older versions saved still loads, and a new win adds to it" {
     expect text(tab, ".record") == "Best: {best}"
   }
 }
+
+test "an older version's hike is forgotten too, even if the storage is full" {
+  tab = open_with(old_saves())
+  tab.set_storage_full(each(false, true))
+  tab.click("Patch stretch 2")
+  tab.press("r")
+  expect text(tab, "h2") == "Hike 77, burrow 1 of 5"
+  tab.reload()
+  expect text(tab, "h2") == "1. The Front Porch"
+}

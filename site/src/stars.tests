@@ -1,4 +1,4 @@
-import test_tabs { css, open_blank_tab, wait }
+import test_tabs { css, wait }
 import ./playing { hold_space, open_game, text, win_first_burrow }
 
 with test_tabs
@@ -25,13 +25,14 @@ test "a win's stars and time are shown, and are still there after a reload" {
 test "a lost chase earns nothing" {
   tab = open_game()
   hold_space(tab, 4s)
-  expect text(tab, "h2") == "Snap!" and tab.stored(:local, "records") is none
+  expect text(tab, "h2") == "Snap!" and tab.stored(:unsent, "records") is none
 }
 
 test "records that can't be read don't stop the game" {
-  tab = open_blank_tab()
-  tab.store(:local, "records", `{"burrows":{"The Front Porch":{"stars":9,"ticks":-1}}}`)
-  tab.visit("/")
+  tab = open_game()
+  unreadable = `{"burrows":{"The Front Porch":{"stars":9,"ticks":-1}}}`
+  tab.store(each(:unsent, :local), "records", unreadable)
+  tab.reload()
   wait(100ms)
   expect text(tab, "h2") == "1. The Front Porch" and tab.texts(css("nav small"))[0] == "☆☆☆"
 }
@@ -41,7 +42,7 @@ test "a win keeps the records that another tab saved before this one heard of th
   tab = open_game()
   tab.resize(400, 500)
   tab.store(
-    :local,
+    :unsent,
     "records",
     `{"burrows":{"The Front Porch":{"stars":3,"ticks":1950},"The Sump":{"stars":1,"ticks":7000}}}`,
     is_heard: false,

@@ -30,6 +30,27 @@ pub fn Logbook.add(edit self, hike: Hike) {
   @hikes[hike.number] = best
 }
 
+// The most wins and the better time that either has for each hike.
+pub fn Logbook.merged(self, other: Logbook) -> Logbook {
+  claim every number: Int {
+    result.entry(number) == @entry(number).better(other.entry(number))
+  }
+
+  var both = self
+  for number, entry in other.hikes { both.hikes[number] = @entry(number).better(entry) }
+  both
+}
+
+fn Entry.better(self, other: Entry) -> Entry {
+  claim result.wins == max(@wins, other.wins)
+  claim result.ticks == @ticks or result.ticks == other.ticks
+  claim if @ticks is some(time) { result.ticks is some(best) and best <= time }
+  claim if other.ticks is some(time) { result.ticks is some(best) and best <= time }
+
+  ticks = if @ticks is some(time) { some(min(time, other.ticks else time)) } else { other.ticks }
+  Entry { wins: max(@wins, other.wins), ticks }
+}
+
 // This is 1 if they're all finished.
 pub fn Logbook.lowest_unfinished(self) -> HikeNumber {
   claim every lower in 1..result { @entry(lower).ticks is not none }

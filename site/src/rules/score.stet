@@ -62,3 +62,17 @@ pub fn Records.add(edit self, burrow: Str, win: Best) {
   best.stars = max(best.stars, win.stars)
   best.ticks = min(best.ticks, win.ticks)
 }
+
+// The better stars and the better time in each burrow that either has won.
+pub fn Records.merged(self, other: Records) -> Records {
+  claim every name, best in @burrows { result.has_matched(name, best) }
+  claim every name, best in other.burrows { result.has_matched(name, best) }
+
+  var both = self
+  for name, best in other.burrows { both.add(name, best) }
+  both
+}
+
+spec fn Records.has_matched(self, burrow: Str, win: Best) -> Bool {
+  @burrows.get(burrow) is some(best) and best.stars >= win.stars and best.ticks <= win.ticks
+}

@@ -25,3 +25,13 @@ test "the most stars and the best time are each kept" {
   expect records.burrows.get("Porch") == Best { stars: 3, ticks: 1700 }
   expect records.burrows.get("Sump") == Best { stars: 1, ticks: 5000 }
 }
+
+test "merged records have the better stars and the better time from either" {
+  var first = Records {}, second = Records {}
+  first.add("Porch", Best { stars: 3, ticks: 1900 })
+  second.add("Porch", Best { stars: 2, ticks: 1700 })
+  second.add("Sump", Best { stars: 1, ticks: 5000 })
+  both = each(first.merged(second), second.merged(first))
+  expect both.burrows.size == 2 and both.burrows.get("Porch") == Best { stars: 3, ticks: 1700 }
+  expect both.burrows.get("Sump") == Best { stars: 1, ticks: 5000 }
+}
