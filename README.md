@@ -91,6 +91,12 @@ where it was, since starting it over would take away wear without a patch, and u
 And each tab plays its own copy of a hike. The one that was played last is kept, and a tab only
 forgets the hike that it's on.
 
+But a tab that has fewer wins than the kept hike of the same number catches up, as soon as it's seen.
+It shows what a reload would, with the clock stopped. That goes for a first card too, so choosing
+the number of a hike that another tab has kept carries on with it. If a tab only finds that it's
+behind as it's pressed, that press does nothing else. A tab on another hike still plays its own
+copy, and so does one whose hike was finished, lost or left in another tab.
+
 A hike is saved at each win, pick, start and pause, as the page is left, and every second of a chase.
 If the storage is full, the hike comes back as it was last saved.
 
@@ -107,6 +113,7 @@ These must always hold:
   stretch, between chases, three at most.
 - The seven burrows always start with a new lace, and no hike changes their stars or times.
 - Time away from the page never counts toward a hike's time.
+- A killed browser or an old tab never takes back a win, within the limits above.
 - Keeping or forgetting a hike never loses a star or a record, and older saved results still load.
 
 ## The rules that it keeps
@@ -118,8 +125,8 @@ All of the proofs share three gaps:
 - That the page uses each rule at the right moment is only tested. For instance, it has to patch
   once as a chase starts, record each win at once, give the seven a new lace, and save, open and
   forget the kept hike when it should.
-- They don't say that the browser holds on to what's saved. That's only tested, and an old tab can
-  replace the kept hike.
+- They don't say that the browser holds on to what's saved. That's only tested, and so is that
+  an old tab catches up.
 
 ### Proved of a chase
 
@@ -220,7 +227,8 @@ asks to have drawn, and not how that looks or what else is painted over it.
   times a second. None is won by doing nothing, or by holding on.
 - The gauges, the cards, the help, the controls, the clock, a hike's number and the saved results.
 - That reloads add nothing to a hike's time and change nothing in a chase, that the stars and records
-  outlast a hike that's kept, forgotten or unreadable, and what happens with several tabs.
+  outlast a hike that's kept, forgotten or unreadable, and what happens with several tabs. That
+  includes each press in a tab that's behind.
 - That saves outlast a kill, by killing a real Chromium, also with its storage slow to answer. That
   every kind of save is out of a kill's reach, and that older versions' saves load.
 - That the dashboard fits phones from 320 by 560 up, either way round. On six of them, that one press

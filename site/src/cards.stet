@@ -45,7 +45,8 @@ view HikeBriefing(hike: Hike) {
       <p><Welcome/>"Pick up to three worn stretches below. A patch makes one new."</p>
       <p class="picks" role="status">{picked(hike.picks)}</p>
     }
-    <Onward on.go={game.begin()}>"Start"</Onward>
+    // The key stops a press that began on the first card from ending on a later card's button.
+    <Onward key={hike.wins} on.go={game.begin()}>"Start"</Onward>
   </Card>
 }
 

@@ -20,6 +20,7 @@ pub var shows_help = false
 var listener = shortcuts.Listener()
 
 pub fn perform(action: Action) {
+  if game.catch_up() { return }
   match action {
     :pause => if game.phase == :paused { game.begin() } else { game.pause() }
     :restart => game.start_again()

@@ -1,4 +1,5 @@
 // The page's state: which burrow is being played, how the chase stands, and who's holding the reel.
+import storage
 import ./cues { cues_between }
 import ./digging/hikes { burrow_of }
 import ./keeper
@@ -77,6 +78,7 @@ fn show_kept_hike() -> Bool {
   reached = burrow_of(bookmark.hike.number, bookmark.hike.wins)
   if not bookmark.fits(reached.tunnels) { return false }
 
+  keeper.adopt()
   @outing = :hike(bookmark.hike)
   set_up(reached, bookmark.hike.lace)
   @is_back = true
@@ -88,8 +90,30 @@ fn show_kept_hike() -> Bool {
   true
 }
 
+// If another tab has taken this hike further, this shows it and returns true. Every press calls it
+// first, since a tab that was frozen hasn't heard, and is then dropped as meant for the old screen.
+pub fn catch_up() -> Bool {
+  :hike(hike) = @outing else return false
+  keeper.kept() is some(bookmark) and bookmark.is_ahead_of(hike) and show_kept_hike()
+}
+
+// A hidden tab waits until it's seen, since the hike may have gone further still by then.
+fn catch_up_if_seen() {
+  if Window.is_visible() { _ = catch_up() }
+}
+
+live other_tabs = storage.watch(keeper.key, on.outside_change: catch_up_if_seen())
+
+task catch_up_on_return {
+  loop {
+    await Window.wait_for(["focus", "visibilitychange", "pageshow"])
+    catch_up_if_seen()
+  }
+}
+
 // Has the browser keep the hike as it stands, or forget it if it's over.
 fn keep_hike() {
+  if catch_up() { return }
   :hike(hike) = @outing else return
   latest: Chase? = if @phase == :ready { none } else { @chase }
   if bookmark_for(hike, latest) is some(bookmark) { keeper.keep(bookmark) } else { keeper.forget() }
@@ -97,6 +121,7 @@ fn keep_hike() {
 
 // Sets up a new chase in one of the seven burrows.
 pub fn open(burrow: Int) {
+  if catch_up() { return }
   keeper.forget()
   show_burrow(burrow)
 }
@@ -107,6 +132,7 @@ fn show_burrow(burrow: Int) {
 }
 
 pub fn open_hike(number: HikeNumber) {
+  if catch_up() { return }
   keeper.forget()
   @outing = :hike(Hike(number))
   walk_on()
@@ -116,6 +142,7 @@ pub fn open_unfinished_hike() { open_hike(saves.logbook.lowest_unfinished()) }
 
 // Sets up the hike's next chase. Its lace isn't patched until it begins.
 pub fn walk_on() {
+  if catch_up() { return }
   :hike(hike) = @outing else return
   set_up(burrow_of(hike.number, hike.wins), hike.lace)
 }
@@ -136,16 +163,20 @@ fn set_up(take next: Level, take lace: Lace) {
 }
 
 pub fn toggle_pick(stretch: Stretch) -> Refusal? {
+  if catch_up() { return none }
   refusal = if edit @outing is :hike(hike) { hike.toggle(stretch) } else { none }
   if refusal is none { keep_hike() }
   refusal
 }
 
-pub fn toggle_card() { @is_card_folded = not @is_card_folded }
+pub fn toggle_card() {
+  if not catch_up() { @is_card_folded = not @is_card_folded }
+}
 
 // Starts the chase, or carries on with it.
 pub fn begin() {
   sound.wake()
+  if catch_up() { return }
   if @phase == :ready and @outing is :hike(hike) {
     @chase = Chase(@level.tunnels, lace: hike.patched_lace())
   }
@@ -194,6 +225,7 @@ task keep_while_playing {
   run while @phase == :playing
 
   loop {
+    // allow(stops-itself): catching up stops the chase, and this task with it.
     keep_hike()
     await sleep(time_between_saves)
   }

@@ -14,6 +14,7 @@ pub view HikeField(number: HikeNumber, edit is_refused: Bool) {
   }
 
   fn choose() {
+    if game.catch_up() { return }
     chosen = parse_number(@typed)
     @is_refused = chosen is none
     if chosen is some(other) and other != number { game.open_hike(other) }

@@ -4,7 +4,7 @@ import ./rules/bookmark { Bookmark }
 import ./rules/hike { HikeNumber }
 import ./saves
 
-const key = "kept_hike"
+pub const key = "kept_hike"
 
 // The notice of a failed save would cover the reel. A win's record brings it up anyway.
 live slot = storage.slot<Bookmark?>(key, none, area: :unsent, shows_notice: false)
@@ -16,8 +16,8 @@ live old_slot = storage.slot<Bookmark?>(key, none, shows_notice: false)
 var draft: Bookmark? = stored()
 var is_opening = true
 
-// The hike that this tab opened with, or has kept since. It doesn't forget any other.
-var own: HikeNumber? = stored()?.hike.number
+// The kept hike that this tab last showed or saved. It doesn't forget any other.
+var own: HikeNumber? = none
 
 fn stored() -> Bookmark? {
   if Storage.get(:unsent, key) is none { @old_slot.value } else { @slot.value }
@@ -28,6 +28,9 @@ pub fn kept() -> Bookmark? {
   @slot.read_again()
   stored()
 }
+
+// The tab now shows the kept hike, so it may forget it.
+pub fn adopt() { @own = kept()?.hike.number }
 
 pub fn keep(take bookmark: Bookmark) {
   @own = bookmark.hike.number
@@ -61,7 +64,7 @@ pub fn finish_opening() -> Bool {
   await until not saves.is_restoring
   @is_opening = false
   if kept() != opened_with {
-    @own = kept()?.hike.number
+    @own = none
     return true
   }
 

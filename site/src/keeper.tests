@@ -277,7 +277,7 @@ test "of several tabs, the last to play is kept, and each only forgets the hike 
   first = open_second_burrow()
   bystander.click("Burrow 4: The Sump")
   bystander.click("Hike")
-  choose(bystander, "12")
+  choose(bystander, "13")
   hold_space(bystander, 4s)
   bystander.press("r")
 

@@ -33,6 +33,11 @@ pub fn bookmark_for(hike: Hike, latest: Chase?) -> Bookmark? {
   }
 }
 
+// Whether saving `hike` in its place, or forgetting it, would take back a win.
+pub fn Bookmark.is_ahead_of(self, hike: Hike) -> Bool {
+  @hike.number == hike.number and @hike.wins > hike.wins
+}
+
 // A chase can't go on in other tunnels than its own, as it would if the digging had changed.
 pub fn Bookmark.fits(self, burrow: [Tunnel]) -> Bool {
   if @chase is some(chase) { chase.burrow == burrow } else { true }
