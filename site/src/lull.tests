@@ -1,9 +1,15 @@
 // After "Next burrow" in a hike, the chase can't be started until the player has stopped pumping.
+import json
 import test_tabs { BrowserTab, css, open_blank_tab, wait }
+import ./digging/hikes { burrow_of }
+import ./digging/rambler { find_win }
 import ./hiking { choose, lace_shown, open_hike }
 import ./keeper { win_first_of_hike_12 }
 import ./patches { picks_shown }
 import ./playing { hold_space, text }
+import ./rules/bookmark { bookmark_for }
+import ./rules/chase { Chase }
+import ./rules/hike { Hike, win_leaving }
 
 with test_tabs
 
@@ -74,4 +80,134 @@ test "Space that's held too soon never starts the chase, and a later press does"
   tab.press("space")
   wait(200ms)
   expect text(tab, ".clock") == "0.2 s" and lace_shown(tab)[..6] == [100, 100, 98, 99, 98, 100]
+}
+
+// A kept hike whose chase is a tick from its win.
+fn nearly_won() -> Text {
+  var hike = Hike(12)
+  hike.add_win(win_leaving([66, 85, 73]))
+  var chase = Chase(burrow_of(12, 1).tunnels, lace: hike.patched_lace())
+  won = find_win(chase, 30) else panic("the stand-in wins hike 12")
+  for tick in 0..won.chase.ticks - 1 { chase.tick(won.turns[tick / 30]) }
+  json.encode(bookmark_for(hike, chase))
+}
+
+fn open_win_card() -> BrowserTab {
+  tab = open_hike(12)
+  tab.store(:unsent, "kept_hike", nearly_won())
+  tab.reload()
+  tab.click("Resume")
+  wait(2s)
+  tab
+}
+
+// Every way to start a chase.
+type Way = start | reel | picture | space | enter_on_start | enter_on_reel | finger_on_start
+
+fn put_down(tab: BrowserTab, way: Way) {
+  match way {
+    :start => tab.hover("Start")
+    :reel => tab.hover("Hold to reel")
+    :picture => tab.point_at(css("canvas"), 20.0, 20.0)
+    :space => tab.key_down("space")
+    :enter_on_start => tab.focus("Start")
+    :enter_on_reel => tab.focus("Hold to reel")
+    :finger_on_start => tab.finger_down("Start", 20.0, 20.0)
+  }
+
+  if way is :start | :reel | :picture { tab.pointer_down() }
+  if way is :enter_on_start | :enter_on_reel { tab.key_down("enter") }
+}
+
+fn lift(tab: BrowserTab, way: Way) {
+  match way {
+    :start | :reel | :picture => tab.pointer_up()
+    :space => tab.key_up("space")
+    :enter_on_start | :enter_on_reel => tab.key_up("enter")
+    :finger_on_start => tab.finger_up()
+  }
+}
+
+fn has_started(tab: BrowserTab) -> Bool { tab.count(css(".picks")) == 0 }
+
+fn looks_unavailable(tab: BrowserTab) -> Bool { tab.attribute("Start", "aria-disabled") == "true" }
+
+test "no run of presses, short or long, starts the chase until 0.7 s after the last is let go" {
+  set_time_limit(300s)
+  tab = open_win_card()
+  tab.click("Next burrow")
+  last = Way.all[each(0..Way.all.size)]
+  for i, other in Way.all {
+    for turn, way in [other, last] {
+      wait(680ms)
+      put_down(tab, way)
+      wait(if (i + turn) % 2 == 0 { 50ms } else { 1s })
+      expect not has_started(tab) and looks_unavailable(tab)
+      lift(tab, way)
+    }
+  }
+
+  wait(680ms)
+  expect not has_started(tab) and looks_unavailable(tab)
+  wait(40ms)
+  expect not has_started(tab) and not looks_unavailable(tab)
+  put_down(tab, last)
+  lift(tab, last)
+  expect has_started(tab)
+}
+
+test "a key that's held from the win's card on isn't left alone, through a pick or a P" {
+  set_time_limit(120s)
+  tab = open_win_card()
+  key = each("space", "enter")
+  tab.key_down(key)
+  if key == "space" { tab.click("Next burrow") }
+  offered = picks_shown(tab)
+  tab.click("Patch stretch {offered[0]}")
+  tab.press("p")
+  wait(2s)
+  tab.click("Start")
+  expect picks_shown(tab) == offered[1..]
+
+  tab.key_up(key)
+  wait(720ms)
+  tab.click("Start")
+  expect has_started(tab)
+}
+
+test "a press that ends elsewhere or is never reported doesn't keep the chase from starting" {
+  set_time_limit(120s)
+  tab = open_win_card()
+  tab.click("Next burrow")
+  put_down(tab, :start)
+  tab.point_at(css("h1"), 5.0, 5.0)
+  tab.pointer_up()
+  put_down(tab, :finger_on_start)
+  tab.cancel_touch()
+  wait(720ms)
+  expect not looks_unavailable(tab)
+
+  other = open_win_card()
+  other.key_down("enter")
+  other.hide()
+  other.show()
+  wait(720ms)
+  expect not looks_unavailable(other)
+}
+
+test "every other card starts at once, even just after Next burrow" {
+  set_time_limit(120s)
+  tab = open_win_card()
+  tab.click("Next burrow")
+  match each("reload", "r", "seven") {
+    "reload" => tab.reload()
+    "r" => tab.press("r")
+    else => tab.click("Burrow 4: The Sump")
+  }
+
+  tab.click("Start")
+  tab.press("p")
+  tab.click("Resume")
+  wait(300ms)
+  expect text(tab, ".clock") == "0.3 s"
 }
