@@ -66,12 +66,18 @@ may patch up to three worn stretches, which makes them new. The three most worn 
 and the lower number wins a tie. The picks are patched as the chase starts, and unused patches aren't
 saved up.
 
+After **Next burrow**, the chase can't be started until **Start**, the reel, the picture, Space and
+Enter have all been left alone for 0.7 s, so that a player who's still pumping doesn't skip the
+patches. That counts from the last release, and includes Enter on a stretch. **Start** looks
+unavailable until then, and a press that's ignored never starts the chase. Picks work at once.
+Pumping with gaps of 0.7 s or more can't be told from a real press, and does start it.
+
 Any loss ends the hike, and **R** goes back to its first card. Opening another burrow or pressing
 **Hike** abandons it. Hikes earn no stars. For each one, the browser keeps the most burrows won, and
 the best total time of the five chases.
 
 The ticket for hikes left some things open, and these are this game's answers. A win has a card of
-its own before the patches, so a player who's still pumping doesn't skip them. They're picked on the
+its own before the patches. They're picked on the
 dashboard's stretches, by a click, a tap or Enter, since Space starts the chase. A typed number counts
 at Enter or Go, or when the field is left. The clock shows one chase at a time. A fork only counts as
 needing something if every way out passes it, and nothing else will do there. No burrow asks for a
@@ -225,6 +231,7 @@ asks to have drawn, and not how that looks or what else is painted over it.
   They tell the signs apart by their lengths, and the tags by where two digits begin.
 - Each of the seven can be won, and with three stars, by a stand-in player that decides four to ten
   times a second. None is won by doing nothing, or by holding on.
+- That pumping doesn't skip the patches, with each way to start a chase following each other.
 - The gauges, the cards, the help, the controls, the clock, a hike's number and the saved results.
 - That reloads add nothing to a hike's time and change nothing in a chase, that the stars and records
   outlast a hike that's kept, forgotten or unreadable, and what happens with several tabs. That
@@ -255,6 +262,7 @@ The game is all in site/src. test/ has the scripts, and slow/ has one that takes
 | geometry/ | Vectors and curves |
 | picture/ | All that's drawn on the canvas. Start at scene.stet. strands.stet and signposts.stet lay out the lace and the signs without a canvas, so that tests can measure them |
 | game.stet, controls.stet | The page's state, and the keys and pointers that change it |
+| lull.stet | The wait for the player to stop pumping, after "Next burrow" |
 | saves.stet | The stars and records in the browser's storage, and the wait for what a kill took |
 | keeper.stet | The kept hike's place in the browser's storage. rules/bookmark.stet says what's kept, which makes a hike and a chase saved types |
 | sound.stet, speaker.stet | The sounds, and the port that plays them |

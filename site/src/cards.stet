@@ -2,6 +2,7 @@
 import ./game
 import ./hike_field { HikeField }
 import ./levels/plans { plans }
+import ./lull
 import ./rules/burrow { point }
 import ./rules/chase { Outcome }
 import ./rules/hike { Hike, HikeNumber, burrows_per_hike, hike_count }
@@ -80,10 +81,19 @@ fn record(best: Entry) -> Text {
   "Best: {best.wins.with_noun("burrow", "burrows")}{time}"
 }
 
-// A card's only button.
+// A card's only button. While it's unavailable, it still has to keep the focus and hear presses.
 view Onward(children: view(), on.go) {
   <div class="buttons">
-    <button id="onward" class="primary" autofocus on.click={on.go()}>children()</button>
+    <button
+      id="onward"
+      class="primary"
+      autofocus
+      aria-disabled={lull.is_awaited}
+      on.pointerdown={if event.button == 0 { lull.note_press(:pointer(event.id)) }}
+      on.click={on.go()}
+    >
+      children()
+    </button>
   </div>
 }
 
@@ -130,7 +140,7 @@ view HikeResult(hike: Hike, outcome: Outcome) {
     if hike.is_finished() {
       <Onward on.go={game.open_hike(hike.next_number())}>"Next hike"</Onward>
     } else if outcome == :boot_back {
-      <Onward on.go={game.walk_on()}>"Next burrow"</Onward>
+      <Onward on.go={game.go_to_next_burrow()}>"Next burrow"</Onward>
     } else {
       <Onward on.go={game.start_again()}>"Try again"</Onward>
     }

@@ -1,6 +1,7 @@
 // The ways to hold the reel, and the game's other commands.
 import widgets/shortcuts { Command }
 import ./game
+import ./lull
 import ./sound
 
 pub type Action = pause | restart | mute | help
@@ -38,6 +39,7 @@ pub fn close_help() { @shows_help = false }
 // that repeats does nothing, or it would press the button on the card that ends a chase.
 pub fn press_key(event: KeyEvent) {
   if event.in_text_field { return }
+  if event.key == "Enter" { lull.note_press(:key(event.key)) }
   if event.key == " " or (event.repeat and event.key == "Enter") { event.prevent_default() }
   if event.repeat { return }
   if event.key == " " { game.hold(:key(event.key)) }

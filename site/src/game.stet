@@ -5,6 +5,7 @@ import ./digging/hikes { burrow_of }
 import ./keeper
 import ./levels/level { Level, Plan }
 import ./levels/plans { plans }
+import ./lull
 import ./rules/bookmark { bookmark_for }
 import ./rules/burrow { ticks_per_second }
 import ./rules/chase { Chase }
@@ -140,8 +141,13 @@ pub fn open_hike(number: HikeNumber) {
 
 pub fn open_unfinished_hike() { open_hike(saves.logbook.lowest_unfinished()) }
 
+pub fn go_to_next_burrow() {
+  walk_on()
+  lull.start_waiting()
+}
+
 // Sets up the hike's next chase. Its lace isn't patched until it begins.
-pub fn walk_on() {
+fn walk_on() {
   if catch_up() { return }
   :hike(hike) = @outing else return
   set_up(burrow_of(hike.number, hike.wins), hike.lace)
@@ -160,6 +166,7 @@ fn set_up(take next: Level, take lace: Lace) {
   @phase = :ready
   @is_card_folded = false
   @is_back = false
+  lull.stop_waiting()
 }
 
 pub fn toggle_pick(stretch: Stretch) -> Refusal? {
@@ -177,6 +184,11 @@ pub fn toggle_card() {
 pub fn begin() {
   sound.wake()
   if catch_up() { return }
+  if lull.is_awaited {
+    lull.start_waiting()
+    return
+  }
+
   if @phase == :ready and @outing is :hike(hike) {
     @chase = Chase(@level.tunnels, lace: hike.patched_lace())
   }
@@ -195,6 +207,7 @@ pub fn pause() {
 
 pub fn hold(grip: Grip) {
   @grips.add(grip)
+  lull.note_press(grip)
   begin()
 }
 

@@ -15,6 +15,7 @@ test "a loss ends the hike, and the most burrows won are kept" {
     expect text(tab, "h2") == "You got your boot back!" and tab.count(css(".goals")) == 0
     expect text(tab, ".whereabouts") == "Hike 12, burrow {wins} of 5. You won {wins} of 5."
     tab.click("Next burrow")
+    wait(1s)
   }
 
   expect text(tab, "h2") == "Hike 12, burrow 3 of 5" and lace_shown(tab) == holding(hike.lace)
@@ -60,6 +61,7 @@ test "R, Start again and Hike all go back to the first card, with a new lace" {
     var hike = Hike(1)
     win(tab, edit hike)
     tab.click("Next burrow")
+    wait(1s)
     hold_space(tab, 500ms)
     tab.press("p")
     expect text(tab, ".whereabouts") == "Hike 1, burrow 2 of 5"

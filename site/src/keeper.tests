@@ -134,6 +134,7 @@ test "a full storage doesn't put a notice over the reel, or stop a hike from bei
   tab = open_hike(12)
   win_first_of_hike_12(tab)
   tab.click("Next burrow")
+  wait(1s)
   tab.set_storage_full(true)
   tab.click("Patch stretch 2")
   hold_space(tab, 4s)
@@ -149,6 +150,7 @@ fn open_second_burrow() -> BrowserTab {
   tab = open_hike(12)
   win_first_of_hike_12(tab)
   tab.click("Next burrow")
+  wait(1s)
   tab
 }
 

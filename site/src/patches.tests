@@ -11,6 +11,7 @@ fn after_a_win() -> (BrowserTab, Hike) {
   var hike = Hike(14)
   win(tab, edit hike)
   tab.click("Next burrow")
+  wait(1s)
   (tab, hike)
 }
 

@@ -201,6 +201,7 @@ test "hike 999 fits each phone to its end, and its patches can be picked by fing
   for _ in 0..4 {
     hiking.win(tab, edit hike)
     tab.click("Next burrow")
+    wait(1s)
   }
 
   check_card_fits(tab)
