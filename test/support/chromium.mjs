@@ -29,9 +29,9 @@ function takeOverFrames() {
   let now = 0, count = 0
   window.requestAnimationFrame = callback => (waiting.set(++count, callback), count)
   window.cancelAnimationFrame = id => waiting.delete(id)
-  window.playFrames = async frames => {
+  window.playFrames = async (frames, milliseconds) => {
     for (let frame = 0; frame < frames; frame++) {
-      now += 100
+      now += milliseconds
       const due = [...waiting.values()]
       waiting.clear()
       for (const callback of due) callback(now)
@@ -88,8 +88,7 @@ class Browser {
       source: `(${takeOverFrames})(); ${prepare}`,
     })
 
-    const screen = { width, height, deviceScaleFactor: 1, mobile: false }
-    await tab.send("Emulation.setDeviceMetricsOverride", screen)
+    await tab.resize(width, height)
     await tab.send("Page.navigate", { url: this.address })
     await until("the page opens", () => tab.text("h1"))
     return tab
@@ -131,7 +130,17 @@ class Tab {
   }
 
   play(seconds) {
-    return this.run(`playFrames(${Math.round(seconds * 10)})`)
+    return this.run(`playFrames(${Math.round(seconds * 10)}, 100)`)
+  }
+
+  // The canvas's pixels, after a frame in which no time passes.
+  picture() {
+    return this.run(`playFrames(1, 0).then(() => document.querySelector("canvas").toDataURL())`)
+  }
+
+  resize(width, height) {
+    const screen = { width, height, deviceScaleFactor: 1, mobile: false }
+    return this.send("Emulation.setDeviceMetricsOverride", screen)
   }
 
   async press(key, seconds = 0) {

@@ -1,0 +1,42 @@
+#!/usr/bin/env node
+// The picture comes back after the browser's graphics crash, and no chase goes on without it.
+import { check, until } from "./support/chromium.mjs"
+
+// `meanwhile` runs once the crash has been asked for.
+async function resetGraphics(browser, tab, meanwhile = () => {}) {
+  await tab.run(`window.isBack = false
+    document.querySelector("canvas").oncontextrestored = () => (isBack = true)`)
+  await browser.send("Browser.crashGpuProcess")
+  await meanwhile()
+  await until("the graphics come back", () => tab.run("isBack"))
+}
+
+// A window that changes its size has all of its picture painted afresh.
+async function checkIsWhole(tab, { width, height }) {
+  const shown = await tab.picture()
+  await tab.resize(width - 10, height)
+  await until("the picture shrinks", async () => (await tab.picture()) !== shown)
+  await tab.resize(width, height)
+  await until("a fresh picture is the same", async () => (await tab.picture()) === shown)
+}
+
+async function startTheSump(tab) {
+  await tab.click(`[aria-label="Burrow 4: The Sump"]`)
+  await tab.click("#onward")
+  await tab.play(2.1)
+}
+
+const desktop = { width: 1280, height: 810 }
+
+await check("a reset pauses the chase, and it goes on with no smear", async browser => {
+  const tab = await browser.open(desktop)
+  await startTheSump(tab)
+  await resetGraphics(browser, tab)
+  await tab.shows("h2", "Paused")
+  await checkIsWhole(tab, desktop)
+
+  await tab.click("#onward")
+  await tab.play(2.1)
+  await tab.shows(".clock", "4.0 s")
+  await checkIsWhole(tab, desktop)
+})
