@@ -40,3 +40,29 @@ await check("a reset pauses the chase, and it goes on with no smear", async brow
   await tab.shows(".clock", "4.0 s")
   await checkIsWhole(tab, desktop)
 })
+
+// The phone's picture has the small map, unless its card is folded.
+const phone = { width: 390, height: 800 }
+
+const places = {
+  "before a hike": tab => tab.click("nav .hike"),
+  "in a pause": tab => startTheSump(tab).then(() => tab.press("p")),
+  "with the card folded": tab => tab.click(".fold"),
+  "at an ending": tab => tab.press(" ", 4).then(() => tab.shows("h2", "Snap!")),
+}
+
+for (const [place, goThere] of Object.entries(places)) {
+  await check(`${place}, no pixel is changed by a reset, seen or unseen`, async browser => {
+    const tab = await browser.open(phone)
+    await tab.play(0.2)
+    await goThere(tab)
+    const before = await tab.picture()
+    const hideAndReturn = () => browser.open().then(() => tab.send("Page.bringToFront"))
+
+    // The first reset has a frame while the graphics are away, and the second has none.
+    for (const meanwhile of [() => tab.picture(), hideAndReturn]) {
+      await resetGraphics(browser, tab, meanwhile)
+      await until("the picture is as it was", async () => (await tab.picture()) === before)
+    }
+  })
+}

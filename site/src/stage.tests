@@ -227,3 +227,28 @@ pub fn check_painted(tab: BrowserTab, level: Level) {
       == (tunnel.ending == :exit)
   }
 }
+
+// test/graphics_reset.mjs has real resets, which are over too soon to press anything in.
+test "the clock never runs while the picture is lost, whatever is pressed" {
+  tab = open_burrow(3)
+  is_running = each(false, true)
+  if is_running { tab.click("Start") }
+  wait(500ms)
+  stopped_at = tenths_shown(tab)
+  tab.fire_event(css("canvas"), "contextlost")
+  for target in [css("#onward"), "Hold to reel", css("canvas")] {
+    wait(300ms)
+    expect tenths_shown(tab) == stopped_at and tab.is_visible("Paused") == is_running
+    tab.click(target)
+  }
+
+  for key in ["space", "p"] { tab.press(key) }
+  wait(300ms)
+  tab.fire_event(css("canvas"), "contextrestored")
+  wait(300ms)
+  expect tenths_shown(tab) == stopped_at
+
+  tab.click(css("#onward"))
+  wait(300ms)
+  expect tenths_shown(tab) == stopped_at + 3
+}
