@@ -41,7 +41,8 @@ The chase is lost as soon as the marmot is at the back of a dead end, and the la
 On a small screen, the card before a chase or in a pause can be folded away to see the whole burrow.
 The lace and its tags never cover a sign's words, though the marmot and a warning's red ring can.
 While the browser has the sound suspended, each press or release asks it to resume, and nothing is
-played or saved up.
+played or saved up. If the browser resets its graphics, the chase pauses, and can't be started or
+resumed until they're back. The whole picture then returns as it was.
 
 A win earns a star, with one more for speed and one for sparing the lace. The browser keeps your
 best results.
@@ -229,6 +230,7 @@ asks to have drawn, and not how that looks or what else is painted over it.
 - The canvas, by reading its pixels: the lace and the signs in one burrow each, the small map, and
   the rocks, dens and exits of the seven and of two burrows in hikes. No test reads a word there.
   They tell the signs apart by their lengths, and the tags by where two digits begin.
+- That a reset of the graphics pauses the chase and changes no pixel, by crashing a real Chromium's.
 - Each of the seven can be won, and with three stars, by a stand-in player that decides four to ten
   times a second. None is won by doing nothing, or by holding on.
 - That pumping doesn't skip the patches, with each way to start a chase following each other.

@@ -66,3 +66,24 @@ for (const [place, goThere] of Object.entries(places)) {
     }
   })
 }
+
+// This runs in the page. No crash takes the backdrop alone, so this does as the browser would.
+function findBackdrop() {
+  const draw = CanvasRenderingContext2D.prototype.drawImage
+  CanvasRenderingContext2D.prototype.drawImage = function (backdrop, ...place) {
+    window.wipeBackdrop = () => {
+      backdrop.getContext("2d").reset()
+      backdrop.dispatchEvent(new Event("contextlost"))
+    }
+
+    draw.call(this, backdrop, ...place)
+  }
+}
+
+await check("it's the same if only the backdrop is lost", async browser => {
+  const tab = await browser.open({ ...phone, prepare: `(${findBackdrop})()` })
+  await startTheSump(tab)
+  await tab.run("wipeBackdrop()")
+  await tab.shows("h2", "Paused")
+  await checkIsWhole(tab, phone)
+})

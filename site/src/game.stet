@@ -46,6 +46,9 @@ pub var is_card_folded = false
 // The page opened into a kept hike, and the player hasn't gone on with it yet.
 pub var is_back = false
 
+// The browser has taken its graphics away, and hasn't given them back yet.
+var is_picture_lost = false
+
 pub live is_reeling = @phase == :playing and not @grips.is_empty()
 
 // The stretches to patch. This is none unless a hike is between two chases.
@@ -183,7 +186,7 @@ pub fn toggle_card() {
 // Starts the chase, or carries on with it.
 pub fn begin() {
   sound.wake()
-  if catch_up() { return }
+  if catch_up() or @is_picture_lost { return }
   if lull.is_awaited {
     lull.start_waiting()
     return
@@ -204,6 +207,13 @@ pub fn pause() {
   @phase = :paused
   keep_hike()
 }
+
+pub fn lose_picture() {
+  @is_picture_lost = true
+  pause()
+}
+
+pub fn regain_picture() { @is_picture_lost = false }
 
 pub fn hold(grip: Grip) {
   @grips.add(grip)

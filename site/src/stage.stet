@@ -5,12 +5,21 @@ import ./levels/level { Level }
 import ./picture/camera { Camera }
 import ./picture/scene { Backdrop }
 
+// A reset of the browser's graphics leaves every canvas blank, and that includes the backdrop's.
+var is_backdrop_wiped = false
+
 pub view Stage() {
   <canvas role="img" aria-label="The burrow" on.mount={await paint(element)}></canvas>
 }
 
 fn paint(canvas: HTMLCanvasElement) {
   pen = canvas.get_context("2d") else return
+  canvas.on_contextlost(_ => game.lose_picture())
+  canvas.on_contextrestored(_ => {
+    @is_backdrop_wiped = true
+    game.regain_picture()
+  })
+
   var backdrop: Backdrop? = none
   var last_frame = await Window.next_frame()
   var seconds = 0.0, had_ended = false
@@ -24,6 +33,8 @@ fn paint(canvas: HTMLCanvasElement) {
     if has_ended and not had_ended { seconds = 0.0 }
     had_ended = has_ended
 
+    if @is_backdrop_wiped { backdrop = none }
+    @is_backdrop_wiped = false
     backdrop = fitted(canvas, game.level, backdrop)
     if backdrop is some(ready) { scene.draw(pen, ready, game.level, game.chase, seconds) }
   }
@@ -43,5 +54,16 @@ fn fitted(canvas: HTMLCanvasElement, level: Level, take current: Backdrop?) -> B
 
   canvas.width = (width * sharpness).round()
   canvas.height = (height * sharpness).round()
-  Backdrop(level, camera, density)
+  fresh = Backdrop(level, camera, density)
+  watch_backdrop(fresh.canvas)
+  fresh
+}
+
+// The browser can also take the backdrop's pixels alone.
+action watch_backdrop(canvas: HTMLCanvasElement) {
+  restart if running
+
+  _ = await canvas.next_contextlost()
+  @is_backdrop_wiped = true
+  game.pause()
 }
