@@ -61,6 +61,18 @@ test "a number that's typed and then left counts too" {
   expect text(tab, ".whereabouts") == "Hike 77, burrow 1 of 5"
 }
 
+test "a typed number counts when the chase is started from the reel or the picture" {
+  tab = open_game()
+  is_touched = each(false, true)
+  if is_touched { tab.resize(390, 800) }
+  tab.click("Hike")
+  tab.type("Hike number", "412")
+  target = each("Hold to reel", css("canvas"))
+  if is_touched { tab.tap(target) } else { tab.click(target) }
+  tab.click("Pause")
+  expect text(tab, ".whereabouts") == "Hike 412, burrow 1 of 5"
+}
+
 test "Hike opens the lowest that's unfinished, and the field follows it" {
   tab = open_hike(412)
   tab.store(:unsent, "hikes", `{"hikes":[[1,{"wins":5,"ticks":16500}],[2,{"wins":4}]]}`)
