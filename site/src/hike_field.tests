@@ -1,6 +1,7 @@
 import test_tabs { BrowserTab, css, role, wait }
 import ./digging/hikes { burrow_of }
 import ./hiking { choose, is_at_first_card, open_hike, win }
+import ./lull
 import ./playing { hold_space, is_reeling, open_game, text }
 import ./rules/hike { Hike }
 import ./stage { check_painted }
@@ -71,6 +72,46 @@ test "a typed number counts when the chase is started from the reel or the pictu
   if is_touched { tab.tap(target) } else { tab.click(target) }
   tab.click("Pause")
   expect text(tab, ".whereabouts") == "Hike 412, burrow 1 of 5"
+}
+
+// What's typed in hike 12's field, and the hike that it stands for.
+const entries: List<(Text, Int?)> = [
+  ("412", 412), (" 007 ", 7), ("12", 12), ("1000", none), ("41 2", none), ("", none),
+]
+
+test "however a first chase is started, it's in the field's hike, or it's refused and says why" {
+  set_time_limit(300s)
+  tab = open_hike(12)
+  way = lull.Way.all[each(0..lull.Way.all.size)]
+  for (typed, number) in entries {
+    tab.press_in("Hold to reel", "r")
+    choose(tab, "12")
+    tab.type("Hike number", typed)
+    if way == :space { tab.focus("Go") }
+    lull.put_down(tab, way)
+    lull.lift(tab, way)
+    wait(200ms)
+    if number is some(chosen) {
+      tab.click("Pause")
+      expect text(tab, ".whereabouts") == "Hike {chosen}, burrow 1 of 5"
+    } else {
+      expect is_refused(tab) and is_at_first_card(tab, 12) and tab.value("Hike number") == typed
+    }
+  }
+}
+
+test "a folded card's number counts too, and the card comes back to refuse a wrong one" {
+  tab = open_hike(12)
+  is_wrong = each(false, true)
+  tab.type("Hike number", if is_wrong { "1000" } else { "412" })
+  tab.tap("See burrow")
+  tab.tap("Hold to reel")
+  if is_wrong {
+    expect is_refused(tab) and is_at_first_card(tab, 12)
+  } else {
+    tab.click("Pause")
+    expect text(tab, ".whereabouts") == "Hike 412, burrow 1 of 5"
+  }
 }
 
 test "Hike opens the lowest that's unfinished, and the field follows it" {

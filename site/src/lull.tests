@@ -102,9 +102,9 @@ fn open_win_card() -> BrowserTab {
 }
 
 // Every way to start a chase.
-type Way = start | reel | picture | space | enter_on_start | enter_on_reel | finger_on_start
+pub type Way = start | reel | picture | space | enter_on_start | enter_on_reel | finger_on_start
 
-fn put_down(tab: BrowserTab, way: Way) {
+pub fn put_down(tab: BrowserTab, way: Way) {
   match way {
     :start => tab.hover("Start")
     :reel => tab.hover("Hold to reel")
@@ -119,7 +119,7 @@ fn put_down(tab: BrowserTab, way: Way) {
   if way is :enter_on_start | :enter_on_reel { tab.key_down("enter") }
 }
 
-fn lift(tab: BrowserTab, way: Way) {
+pub fn lift(tab: BrowserTab, way: Way) {
   match way {
     :start | :reel | :picture => tab.pointer_up()
     :space => tab.key_up("space")
