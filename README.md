@@ -80,7 +80,8 @@ the best total time of the five chases.
 The ticket for hikes left some things open, and these are this game's answers. A win has a card of
 its own before the patches. They're picked on the
 dashboard's stretches, by a click, a tap or Enter, since Space starts the chase. A typed number counts
-at Enter or Go, or when the field is left. The clock shows one chase at a time. A fork only counts as
+at Enter or Go, when the field is left, and however the chase is started. While the field holds
+anything else, the chase won't start, and the card says why. The clock shows one chase at a time. A fork only counts as
 needing something if every way out passes it, and nothing else will do there. No burrow asks for a
 fresh marmot after a winded one, and about a third run from right to left.
 
@@ -121,6 +122,7 @@ These must always hold:
 - The seven burrows always start with a new lace, and no hike changes their stars or times.
 - Time away from the page never counts toward a hike's time.
 - A killed browser or an old tab never takes back a win, within the limits above.
+- A hike's first chase never starts unless it's in the hike whose number is in the field.
 - Keeping or forgetting a hike never loses a star or a record, and older saved results still load.
 
 ## The rules that it keeps

@@ -62,15 +62,13 @@ fn picked(picks: [Stretch]) -> Text {
 }
 
 view Trailhead(number: HikeNumber) {
-  var is_refused = false
-
-  if @is_refused {
+  if game.is_number_refused {
     <p class="refusal" role="alert">"Type a whole number from 1 to {hike_count}."</p>
   } else {
     <p>{game.level.plan.hint}</p>
   }
   <div class="choice">
-    <HikeField number={number} is_refused={edit @is_refused}/>
+    <HikeField/>
     <p class="record">{record(game.best_on(number))}</p>
   </div>
 }

@@ -9,7 +9,7 @@ import ./lull
 import ./rules/bookmark { bookmark_for }
 import ./rules/burrow { ticks_per_second }
 import ./rules/chase { Chase }
-import ./rules/hike { Hike, HikeNumber, Refusal }
+import ./rules/hike { Hike, HikeNumber, Refusal, parse_number }
 import ./rules/lace { Lace, Stretch }
 import ./rules/logbook { Entry }
 import ./rules/score { Best }
@@ -45,6 +45,16 @@ pub var is_card_folded = false
 
 // The page opened into a kept hike, and the player hasn't gone on with it yet.
 pub var is_back = false
+
+// What's in the field on a hike's first card.
+pub var typed_number = ""
+pub var is_number_refused = false
+
+tested claim if @outing is :hike(hike) and hike.wins == 0 and @phase != :ready {
+  parse_number(@typed_number) == some(hike.number)
+}
+
+live is_at_trailhead = @phase == :ready and @outing is :hike(hike) and hike.wins == 0
 
 // The browser has taken its graphics away, and hasn't given them back yet.
 var is_picture_lost = false
@@ -139,7 +149,19 @@ pub fn open_hike(number: HikeNumber) {
   if catch_up() { return }
   keeper.forget()
   @outing = :hike(Hike(number))
+  @typed_number = "{number}"
+  @is_number_refused = false
   walk_on()
+}
+
+pub fn type_number(typed: Str) { @typed_number = typed }
+
+// Opens the hike whose number is in the field, or refuses what's there.
+pub fn choose_number() {
+  if catch_up() or not @is_at_trailhead { return }
+  chosen = parse_number(@typed_number)
+  @is_number_refused = chosen is none
+  if chosen is some(number) and @outing != :hike(Hike(number)) { open_hike(number) }
 }
 
 pub fn open_unfinished_hike() { open_hike(saves.logbook.lowest_unfinished()) }
@@ -192,12 +214,20 @@ pub fn begin() {
     return
   }
 
+  @is_card_folded = false
+
+  // A press on the reel or the picture comes before the field hears that it's been left.
+  if @is_at_trailhead {
+    choose_number()
+    has_caught_up = not @is_at_trailhead
+    if @is_number_refused or has_caught_up { return }
+  }
+
   if @phase == :ready and @outing is :hike(hike) {
     @chase = Chase(@level.tunnels, lace: hike.patched_lace())
   }
 
   if @phase is :ready | :paused { @phase = :playing }
-  @is_card_folded = false
   @is_back = false
 }
 
