@@ -136,6 +136,17 @@ test "a tab that chooses the kept hike's number shows it, and the same press doe
   expect text(tab, "h2") == "Hike 12, burrow 3 of 5"
 }
 
+test "typing the kept hike's number and then pressing something else doesn't forget it" {
+  set_time_limit(120s)
+  tab = open_hike(412)
+  tab.store(:unsent, "kept_hike", saved(12, 2))
+  for button in ["Start again", "Hike", "Burrow 4: The Sump"] {
+    tab.type("Hike number", "12")
+    tab.click(button)
+    expect tab.stored(:unsent, "kept_hike") == saved(12, 2)
+  }
+}
+
 test "a tab plays its own copy if the kept hike is another, no further on, or gone" {
   set_time_limit(120s)
   tab = open_hike(12)
