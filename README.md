@@ -77,13 +77,13 @@ Any loss ends the hike, and **R** goes back to its first card. Opening another b
 **Hike** abandons it. Hikes earn no stars. For each one, the browser keeps the most burrows won, and
 the best total time of the five chases.
 
-The ticket for hikes left some things open, and these are this game's answers. A win has a card of
-its own before the patches. They're picked on the
-dashboard's stretches, by a click, a tap or Enter, since Space starts the chase. A typed number counts
-at Enter or Go, when the field is left, and however the chase is started. While the field holds
-anything else, the chase won't start, and the card says why. The clock shows one chase at a time. A fork only counts as
-needing something if every way out passes it, and nothing else will do there. No burrow asks for a
-fresh marmot after a winded one, and about a third run from right to left.
+The ticket for hikes left some things open, and these are this game's answers. A win has a card of its
+own before the patches. They're picked on the dashboard's stretches, by a click, a tap or Enter, since
+Space starts the chase. A typed number counts at Enter or Go, when the field is left, and however the
+chase is started. While the field holds anything else, the chase won't start, and the card says why.
+The clock shows one chase at a time. A fork only counts as needing something if every way out passes
+it, and nothing else will do there. No burrow asks for a fresh marmot after a winded one, and about a
+third run from right to left.
 
 From its first win on, the browser keeps the hike. Reloading or reopening the page goes straight to
 the burrow that you'd reached, with your lace, your picks and your time so far. The card says
@@ -100,18 +100,18 @@ And each tab plays its own copy of a hike. The one that was played last is kept,
 forgets the hike that it's on.
 
 But a tab that has fewer wins than the kept hike of the same number catches up, as soon as it's seen.
-It shows what a reload would, with the clock stopped. That goes for a first card too, so choosing
-the number of a hike that another tab has kept carries on with it. If a tab only finds that it's
-behind as it's pressed, that press does nothing else. A tab on another hike still plays its own
-copy, and so does one whose hike was finished, lost or left in another tab.
+It shows what a reload would, with the clock stopped. That goes for a first card too, so choosing the
+number of a hike that another tab has kept carries on with it, at Enter, Go or a start. If a tab only
+finds that it's behind as it's pressed, that press does nothing else. A tab on another hike still plays
+its own copy, and so does one whose hike was finished, lost or left in another tab.
 
 A hike is saved at each win, pick, start and pause, as the page is left, and every second of a chase.
 If the storage is full, the hike comes back as it was last saved.
 
 Stars, times, records and the kept hike outlast a browser that's killed 5 s or more after they were
 saved, and a hike that was forgotten that long before stays forgotten. The page takes a moment to get
-them back as it opens. If it had opened with the wrong hike, it then shows the right one, and drops
-any presses from that moment. It saves nothing until then, or for 10 s if the browser doesn't answer.
+them back as it opens. If it had opened with the wrong hike, it then shows the right one, and drops any
+presses from that moment. It saves nothing until then, or for 10 s if the browser doesn't answer.
 
 These must always hold:
 

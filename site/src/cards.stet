@@ -46,8 +46,7 @@ view HikeBriefing(hike: Hike) {
       <p><Welcome/>"Pick up to three worn stretches below. A patch makes one new."</p>
       <p class="picks" role="status">{picked(hike.picks)}</p>
     }
-    // The key stops a press that began on the first card from ending on a later card's button.
-    <Onward key={hike.wins} on.go={game.begin()}>"Start"</Onward>
+    <Onward on.go={game.begin()}>"Start"</Onward>
   </Card>
 }
 

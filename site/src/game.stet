@@ -156,6 +156,12 @@ pub fn open_hike(number: HikeNumber) {
 
 pub fn type_number(typed: Str) { @typed_number = typed }
 
+// The kept hike's number waits for Go or a start. A press that left the field might abandon it.
+pub fn leave_number() {
+  is_kept = keeper.kept() is some(bookmark) and parse_number(@typed_number) == bookmark.hike.number
+  if not is_kept { choose_number() }
+}
+
 // Opens the hike whose number is in the field, or refuses what's there.
 pub fn choose_number() {
   if catch_up() or not @is_at_trailhead { return }

@@ -17,7 +17,7 @@ pub view HikeField() {
         aria-invalid={game.is_number_refused}
         value={game.typed_number}
         on.input={game.type_number(value)}
-        on.change={game.choose_number()}
+        on.change={game.leave_number()}
       />
     </label>
     <button>"Go"</button>
