@@ -240,11 +240,14 @@ asks to have drawn, and not how that looks or what else is painted over it.
 - That reloads add nothing to a hike's time and change nothing in a chase, that the stars and records
   outlast a hike that's kept, forgotten or unreadable, and what happens with several tabs. That
   includes each press in a tab that's behind.
-- That saves outlast a kill, by killing a real Chromium, also with its storage slow to answer. That
-  every kind of save is out of a kill's reach, and that older versions' saves load.
+- That saves outlast a kill, by killing a real Chromium, also with its storage slow to answer. The
+  page knows that its saves are back when Stet's storage first answers for a file. Stet doesn't
+  promise that order, so test/slow_storage.mjs checks it. That every kind of save is out of a kill's
+  reach, and that older versions' saves load.
 - That the dashboard fits phones from 320 by 560 up, either way round. On six of them, that one press
   shows all of each of the seven, and of hike 999's last burrow, with nothing over it and the clock
-  stopped. That a stretch to pick is at least 24 pixels each way.
+  stopped. That a stretch to pick is at least 24 pixels each way. These tests have a mouse's layout.
+  With a touch screen, the dashboard doesn't fit the lowest phones on their sides (see REVIEWS.md).
 - That a picture that's too small for the burrow has a map, which moves aside for the boot and the
   signs near it. In a tiny window it's left out while there's no room for it.
 - Which sounds are called for. With a stand-in for the browser's audio, that mute silences them, and

@@ -1,5 +1,7 @@
 # Reviews
 
+Of the bugs below, only the second review's 2 and 3 are still open. An old tab now catches up.
+
 ## 2027-01-09, at 1395980
 
 I read the rules, the page's state and the saving, and played the built site in Chromium in real
