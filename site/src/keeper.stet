@@ -26,6 +26,7 @@ fn stored() -> Bookmark? {
 pub fn kept() -> Bookmark? {
   if @is_opening { return @draft }
   @slot.read_again()
+  @old_slot.read_again()
   stored()
 }
 

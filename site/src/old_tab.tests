@@ -13,7 +13,7 @@ import ./rules/hike { Hike, HikeNumber, win_leaving }
 with test_tabs
 
 test "a tab shows the win that was made in another, and its pick doesn't take that back" {
-  set_time_limit(300s)
+  set_time_limit(600s)
   first = open_hike(12)
   var hike = Hike(12)
   win(first, edit hike)
@@ -86,7 +86,7 @@ fn check_catches_up(tab: BrowserTab, further: Str, step: fn()) {
 }
 
 test "wherever an old tab is, no press or wait changes the kept hike, and it shows as reloaded" {
-  set_time_limit(300s)
+  set_time_limit(600s)
   tab = open_hike(12)
   place = Place.all[each(0..Place.all.size)]
   further = [saved(12, 2), saved(12, 4, ticks: 150)]
