@@ -14,8 +14,7 @@ test "a loss ends the hike, and the most burrows won are kept" {
     win(tab, edit hike)
     expect text(tab, "h2") == "You got your boot back!" and tab.count(css(".goals")) == 0
     expect text(tab, ".whereabouts") == "Hike 12, burrow {wins} of 5. You won {wins} of 5."
-    tab.click("Next burrow")
-    wait(1s)
+    hiking.go_to_next_burrow(tab)
   }
 
   expect text(tab, "h2") == "Hike 12, burrow 3 of 5" and lace_shown(tab) == holding(hike.lace)
@@ -40,7 +39,9 @@ test "a finished hike gives the time of its chases alone, and Hike moves on to t
   var hike = Hike(1)
   for wins in 1..=5 {
     win(tab, edit hike)
-    if wins < 5 { tab.click("Next burrow") }
+    if wins < 5 { hiking.go_to_next_burrow(tab) }
+
+    // Time on a card doesn't count.
     wait(2s)
   }
 
@@ -60,8 +61,7 @@ test "R, Start again and Hike all go back to the first card, with a new lace" {
   for way in ["r", "Start again", "Hike"] {
     var hike = Hike(1)
     win(tab, edit hike)
-    tab.click("Next burrow")
-    wait(1s)
+    hiking.go_to_next_burrow(tab)
     hold_space(tab, 500ms)
     tab.press("p")
     expect text(tab, ".whereabouts") == "Hike 1, burrow 2 of 5"

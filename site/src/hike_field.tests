@@ -1,10 +1,8 @@
 import test_tabs { BrowserTab, css, role, wait }
 import ./digging/hikes { burrow_of }
 import ./hiking { choose, is_at_first_card, open_hike, win }
-import ./lull
-import ./playing { hold_space, is_reeling, open_game, text }
+import ./playing { Way, check_painted, hold_space, is_reeling, lift, open_game, put_down, text }
 import ./rules/hike { Hike }
-import ./stage { check_painted }
 
 with test_tabs
 
@@ -82,14 +80,14 @@ const entries: List<(Text, Int?)> = [
 test "however a first chase is started, it's in the field's hike, or it's refused and says why" {
   set_time_limit(300s)
   tab = open_hike(12)
-  way = lull.Way.all[each(0..lull.Way.all.size)]
+  way = Way.all[each(0..Way.all.size)]
   for (typed, number) in entries {
     tab.press_in("Hold to reel", "r")
     choose(tab, "12")
     tab.type("Hike number", typed)
     if way == :space { tab.focus("Go") }
-    lull.put_down(tab, way)
-    lull.lift(tab, way)
+    put_down(tab, way)
+    lift(tab, way)
     wait(200ms)
     if number is some(chosen) {
       tab.click("Pause")

@@ -1,12 +1,11 @@
 import json
 import test_tabs { BrowserTab, css, open_tab, wait }
-import ./digging/hikes { burrow_of }
-import ./digging/rambler { find_win }
-import ./hiking { choose, holding, is_at_first_card, lace_shown, open_hike, win }
-import ./patches { picks_shown }
+import ./hiking {
+  choose, go_to_next_burrow, holding, is_at_first_card, is_welcomed, lace_shown, next_chase,
+  next_win, open_hike, picks_shown, play_first_of_hike_12, replay, win, win_first_of_hike_12,
+}
 import ./playing { hold_space, is_reeling, open_game, strength, tension, text }
 import ./rules/bookmark { bookmark_for }
-import ./rules/chase { Chase }
 import ./rules/hike { Hike, win_leaving }
 import ./words { seconds }
 
@@ -16,16 +15,6 @@ with test_tabs
 fn worn() -> List<Int> {
   [98, 98, 98, 99, 98, 96, 99, 99, 99].list() + List.filled(15, 100)
 }
-
-pub fn win_first_of_hike_12(tab: BrowserTab) {
-  tab.click("Start")
-  wait(14.1s)
-  hold_space(tab, 600ms)
-  wait(9s)
-  expect text(tab, "h2") == "You got your boot back!" and text(tab, ".clock") == "22.1 s"
-}
-
-pub fn is_welcomed(tab: BrowserTab) -> Bool { text(tab, ".notice .welcome") == "Welcome back" }
 
 fn opens_as_usual(tab: BrowserTab) -> Bool {
   tab.reload()
@@ -50,7 +39,8 @@ test "a reload carries on with the lace and the picks, until the hike is lost" {
 
   // The clock only shows tenths, so the exact time comes from the rules and what was kept.
   kept = json.decode<Bookmark>(tab.stored(:unsent, "kept_hike") else "")
-  var chase = Chase(burrow_of(12, 1).tunnels, lace: kept.hike.patched_lace())
+  expect (kept.hike.number, kept.hike.wins) == (12, 1)
+  var chase = next_chase(kept.hike)
   while chase.outcome is none { chase.tick(true) }
   expect chase.outcome is some(:snapped(2)) and chase.ticks == 213
 
@@ -133,8 +123,7 @@ test "a full storage doesn't put a notice over the reel, or stop a hike from bei
   set_time_limit(300s)
   tab = open_hike(12)
   win_first_of_hike_12(tab)
-  tab.click("Next burrow")
-  wait(1s)
+  go_to_next_burrow(tab)
   tab.set_storage_full(true)
   tab.click("Patch stretch 2")
   hold_space(tab, 4s)
@@ -149,8 +138,7 @@ test "a full storage doesn't put a notice over the reel, or stop a hike from bei
 fn open_second_burrow() -> BrowserTab {
   tab = open_hike(12)
   win_first_of_hike_12(tab)
-  tab.click("Next burrow")
-  wait(1s)
+  go_to_next_burrow(tab)
   tab
 }
 
@@ -203,10 +191,7 @@ test "a reload can't take back the patches, or a loss whose card hasn't come yet
 test "a win counts before its card comes" {
   set_time_limit(300s)
   tab = open_hike(12)
-  tab.click("Start")
-  wait(14.1s)
-  hold_space(tab, 600ms)
-  wait(7.5s)
+  play_first_of_hike_12(tab, 22.2s)
   expect tab.count(css(".notice")) == 0
   tab.reload()
   expect text(tab, "h2") == "Hike 12, burrow 2 of 5" and lace_shown(tab) == worn()
@@ -230,13 +215,11 @@ test "reloads all through a chase leave its end as it would have been, to the ti
   tab = open_hike(12)
   var hike = Hike(12)
   win(tab, edit hike)
-  chase = Chase(burrow_of(12, 1).tunnels, lace: hike.patched_lace())
-  won = find_win(chase, 30) else panic("the stand-in wins hike 12")
-  for turns in won.turns.chunks_by(is_reeling => is_reeling) {
+  won = next_win(hike)
+  replay(tab, won, () => {
     tab.reload()
     tab.click(css("#onward"))
-    if turns[0] { hold_space(tab, 300ms * turns.size) } else { wait(300ms * turns.size) }
-  }
+  })
 
   hike.add_win(won.chase)
   kept = json.decode<Bookmark>(tab.stored(:unsent, "kept_hike") else "")
@@ -247,7 +230,7 @@ test "reloads all through a chase leave its end as it would have been, to the ti
 test "a chase comes back with the marmot at the back of a dead end" {
   var hike = Hike(12)
   hike.add_win(win_leaving([66, 85, 73, 85, 91]))
-  var chase = Chase(burrow_of(12, 1).tunnels, lace: hike.patched_lace())
+  var chase = next_chase(hike)
   while chase.outcome is none and not chase.trail.has_reached(:dead_end) {
     is_near_fork = chase.trail.length > chase.burrow[0].length - 4000 and chase.trail.legs.size == 1
     chase.tick(is_near_fork and chase.marmot.mood == :sprinting and chase.tension < 4000)

@@ -1,28 +1,20 @@
 // After "Next burrow" in a hike, the chase can't be started until the player has stopped pumping.
 import json
 import test_tabs { BrowserTab, css, open_blank_tab, wait }
-import ./digging/hikes { burrow_of }
-import ./digging/rambler { find_win }
-import ./hiking { choose, lace_shown, open_hike }
-import ./keeper { win_first_of_hike_12 }
-import ./patches { picks_shown }
-import ./playing { hold_space, text }
+import ./hiking {
+  choose, lace_shown, next_chase, next_win, open_hike, picks_shown, play_first_of_hike_12,
+  turn_ticks, win_first_of_hike_12,
+}
+import ./playing { Way, hold_space, lift, put_down, text }
 import ./rules/bookmark { bookmark_for }
-import ./rules/chase { Chase }
 import ./rules/hike { Hike, win_leaving }
 
 with test_tabs
 
+const just_before_the_win = 21.7s
+
 fn is_at_the_patches(tab: BrowserTab) -> Bool {
   text(tab, "h2") == "Hike 12, burrow 2 of 5" and text(tab, ".clock") == "0.0 s"
-}
-
-// Plays the first burrow of hike 12 up to 0.4 s before its win.
-fn start_to_win(tab: BrowserTab) {
-  tab.click("Start")
-  wait(14.1s)
-  hold_space(tab, 600ms)
-  wait(7s)
 }
 
 test "a finger that's still tapping the picture doesn't skip the patches" {
@@ -34,7 +26,7 @@ test "a finger that's still tapping the picture doesn't skip the patches" {
   tab.set_frame_rate(10)
   tab.tap("Hike")
   choose(tab, "12")
-  start_to_win(tab)
+  play_first_of_hike_12(tab, just_before_the_win)
 
   picture = tab.bounding_box(css("canvas"))
   for _ in 0..12 {
@@ -56,7 +48,7 @@ test "a finger that's still tapping the picture doesn't skip the patches" {
 test "nor does pumping Enter" {
   set_time_limit(120s)
   tab = open_hike(12, width: 1280, height: 810)
-  start_to_win(tab)
+  play_first_of_hike_12(tab, just_before_the_win)
   tab.focus("Hold to reel")
   for _ in 0..12 {
     tab.press("enter")
@@ -86,9 +78,9 @@ test "Space that's held too soon never starts the chase, and a later press does"
 fn nearly_won() -> Text {
   var hike = Hike(12)
   hike.add_win(win_leaving([66, 85, 73]))
-  var chase = Chase(burrow_of(12, 1).tunnels, lace: hike.patched_lace())
-  won = find_win(chase, 30) else panic("the stand-in wins hike 12")
-  for tick in 0..won.chase.ticks - 1 { chase.tick(won.turns[tick / 30]) }
+  var chase = next_chase(hike)
+  won = next_win(hike)
+  for tick in 0..won.chase.ticks - 1 { chase.tick(won.turns[tick / turn_ticks]) }
   json.encode(bookmark_for(hike, chase))
 }
 
@@ -99,33 +91,6 @@ fn open_win_card() -> BrowserTab {
   tab.click("Resume")
   wait(2s)
   tab
-}
-
-// Every way to start a chase.
-pub type Way = start | reel | picture | space | enter_on_start | enter_on_reel | finger_on_start
-
-pub fn put_down(tab: BrowserTab, way: Way) {
-  match way {
-    :start => tab.hover("Start")
-    :reel => tab.hover("Hold to reel")
-    :picture => tab.point_at(css("canvas"), 20.0, 20.0)
-    :space => tab.key_down("space")
-    :enter_on_start => tab.focus("Start")
-    :enter_on_reel => tab.focus("Hold to reel")
-    :finger_on_start => tab.finger_down("Start", 20.0, 20.0)
-  }
-
-  if way is :start | :reel | :picture { tab.pointer_down() }
-  if way is :enter_on_start | :enter_on_reel { tab.key_down("enter") }
-}
-
-pub fn lift(tab: BrowserTab, way: Way) {
-  match way {
-    :start | :reel | :picture => tab.pointer_up()
-    :space => tab.key_up("space")
-    :enter_on_start | :enter_on_reel => tab.key_up("enter")
-    :finger_on_start => tab.finger_up()
-  }
 }
 
 fn has_started(tab: BrowserTab) -> Bool { tab.count(css(".picks")) == 0 }

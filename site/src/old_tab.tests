@@ -1,13 +1,12 @@
 // A tab that has fewer wins than the kept hike of the same number.
 import json
 import test_tabs { BrowserTab, css, open_tab, role, wait }
-import ./digging/hikes { burrow_of }
-import ./hiking { holding, lace_shown, open_hike, win }
-import ./keeper { is_welcomed, win_first_of_hike_12 }
-import ./patches { picks_shown }
+import ./hiking {
+  go_to_next_burrow, holding, is_welcomed, lace_shown, next_chase, open_hike, picks_shown, win,
+  win_first_of_hike_12,
+}
 import ./playing { hold_space, text }
 import ./rules/bookmark { bookmark_for }
-import ./rules/chase { Chase }
 import ./rules/hike { Hike, HikeNumber, win_leaving }
 
 with test_tabs
@@ -24,8 +23,7 @@ test "a tab shows the win that was made in another, and its pick doesn't take th
 
   is_hidden = each(false, true)
   if is_hidden { second.hide() }
-  first.click("Next burrow")
-  wait(1s)
+  go_to_next_burrow(first)
   win(first, edit hike)
   if is_hidden { second.show() }
   expect text(second, "h2") == "Hike 12, burrow 3 of 5" and is_welcomed(second)
@@ -48,7 +46,7 @@ fn saved(number: HikeNumber, wins: Int, ticks: Int = 0) -> Text {
 
   if ticks == 0 { return json.encode(bookmark_for(hike, none)) }
 
-  var chase = Chase(burrow_of(number, wins).tunnels, lace: hike.patched_lace())
+  var chase = next_chase(hike)
   for _ in 0..ticks { chase.tick(false) }
   json.encode(bookmark_for(hike, chase))
 }

@@ -1,6 +1,6 @@
 // rules/hike.tests has the exact figures for picking. These use a lace that a real win has worn.
 import test_tabs { BrowserTab, css, wait }
-import ./hiking { holding, lace_shown, open_hike, win }
+import ./hiking { go_to_next_burrow, holding, lace_shown, open_hike, picks_shown, win }
 import ./playing { strength, tension, text }
 import ./rules/hike { Hike }
 
@@ -10,13 +10,8 @@ fn after_a_win() -> (BrowserTab, Hike) {
   tab = open_hike(14)
   var hike = Hike(14)
   win(tab, edit hike)
-  tab.click("Next burrow")
-  wait(1s)
+  go_to_next_burrow(tab)
   (tab, hike)
-}
-
-pub fn picks_shown(tab: BrowserTab) -> List<Int> {
-  tab.texts(css(".lace [aria-pressed=true] small")).filter_map(number => number.to_int())
 }
 
 test "a pick can be swapped for another, and it's patched however the chase is started" {

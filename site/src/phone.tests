@@ -2,11 +2,9 @@
 import test_tabs { BoundingBox, BrowserTab, TestColor, css, wait }
 import ./digging/hikes { burrow_of }
 import ./geometry/vector { Vector, xy }
-import ./hiking
-import ./keeper { is_welcomed, win_first_of_hike_12 }
+import ./hiking { go_to_next_burrow, is_welcomed, picks_shown, win_first_of_hike_12 }
 import ./levels/level { Level }
 import ./levels/plans { plans }
-import ./patches { picks_shown }
 import ./playing { color, hold_space, open_game, text }
 import ./rules/hike { Hike }
 
@@ -200,8 +198,7 @@ test "hike 999 fits each phone to its end, and its patches can be picked by fing
   var hike = Hike(999)
   for _ in 0..4 {
     hiking.win(tab, edit hike)
-    tab.click("Next burrow")
-    wait(1s)
+    go_to_next_burrow(tab)
   }
 
   check_card_fits(tab)

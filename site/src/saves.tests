@@ -2,8 +2,7 @@
 // in test/ kill a real one.
 import json
 import test_tabs { BrowserTab, open_blank_tab, wait }
-import ./hiking { choose }
-import ./keeper { win_first_of_hike_12 }
+import ./hiking { choose, win_first_of_hike_12 }
 import ./playing { hold_space, text, win_first_burrow }
 import ./rules/bookmark { bookmark_for }
 import ./rules/hike { Hike, win_leaving }

@@ -3,10 +3,10 @@ import test_tabs { BrowserTab, TestColor, css, wait }
 import ./geometry/vector { Vector, xy }
 import ./levels/plans { plans }
 import ./picture/camera { Camera }
-import ./picture/ruler { gap, part_of, traveled }
+import ./picture/ruler { gap, traveled }
 import ./picture/signposts { signs_ahead }
 import ./picture/strands { Strand, lay_out, whole }
-import ./playing { color, open_game, strength, tension, tenths_shown }
+import ./playing { check_painted, color_of, open_game, strength, tension, tenths_shown }
 import ./rules/chase { Chase }
 
 with test_tabs
@@ -29,8 +29,6 @@ fn play(tab: BrowserTab, edit chase: Chase, time: Duration, is_reeling: Bool) {
   for _ in chase.ticks..tenths_shown(tab) * 10 { chase.tick(is_reeling) }
   expect (tension(tab), strength(tab)) == (chase.tension / 100, chase.marmot.strength / 100)
 }
-
-fn color_of(tab: BrowserTab, place: Vector) -> TestColor { color(tab, place.x, place.y) }
 
 // The lace and its knots are pale, and a tunnel is dark.
 fn is_pale(tab: BrowserTab, place: Vector) -> Bool { color_of(tab, place).r > 160 }
@@ -196,35 +194,12 @@ test "on a small phone, the map doesn't hide the boot on its way to the exit" {
   expect [3.0, 5.0, 7.0].any(ahead => color_of(tab, on_screen + xy(ahead, 0.0)).r > 0xa0)
 }
 
-const den_red = TestColor { r: 0xb8, g: 0x36, b: 0x2b, a: 255 }
-const exit_green = TestColor { r: 0x1f, g: 0x7a, b: 0x45, a: 255 }
-
 test "every burrow's rocks, dens and exits are painted where the rules have them" {
   set_time_limit(120s)
   tab = open_game()
   for number, plan in plans {
     tab.click("Burrow {number + 1}: {plan.name}")
     check_painted(tab, Level(plan))
-  }
-}
-
-pub fn check_painted(tab: BrowserTab, level: Level) {
-  wait(200ms)
-  for tunnel in level.tunnels {
-    points = level.curves[tunnel.id].points
-
-    // A rock's point is in the middle of its tunnel, and it's the only gray thing down there.
-    for rock in tunnel.rocks {
-      peak = part_of(points, F64(rock) / 100.0, 2400.0)[0]
-      expect [xy(0.0, 14.0), xy(10.0, 10.0), xy(-10.0, 10.0)].any(
-        off => color_of(tab, peak + off).b > 0x80
-      )
-    }
-
-    end = xy(F64(tunnel.to.x), F64(tunnel.to.y))
-    expect (color_of(tab, end + xy(0.0, -61.0)) == den_red) == (tunnel.ending == :den)
-    expect [58.0, -66.0].any(side => color_of(tab, end + xy(side, -51.0)) == exit_green)
-      == (tunnel.ending == :exit)
   }
 }
 
