@@ -1,6 +1,7 @@
 import test_tabs { css, wait }
-import ./hiking { holding, is_at_first_card, lace_shown, win }
+import ./hiking { is_at_first_card, lace_shown, win }
 import ./playing { hold_space, open_game, text }
+import ./rules/samples { holding }
 import ./words { seconds }
 
 with test_tabs

@@ -1,11 +1,13 @@
 // The helpers that the page's tests of hikes share.
+import json
 import test_tabs { BrowserTab, css, wait }
 import ./digging/hikes { burrow_of }
 import ./digging/rambler { Attempt, find_win }
 import ./playing { hold_space, open_game, tenths_shown, text }
+import ./rules/bookmark { bookmark_for }
 import ./rules/chase { Chase }
 import ./rules/hike { Hike }
-import ./rules/lace { Lace }
+import ./rules/samples { holding }
 
 // The stand-in player decides once in this many ticks.
 pub const turn_ticks = 30
@@ -74,7 +76,16 @@ pub fn win(tab: BrowserTab, edit hike: Hike, button: Str = "Start") {
   expect lace_shown(tab) == holding(hike.lace)
 }
 
-pub fn holding(lace: Lace) -> List<Int> { List.filled_by(24, i => lace.holds(i + 1) / 100) }
+// The text that the browser keeps for a hike, and for any chase that's under way in it.
+pub fn kept_text(hike: Hike, chase: Chase? = none) -> Text {
+  json.encode(bookmark_for(hike, chase))
+}
+
+// Reloads the page into a hike that's kept as this text.
+pub fn reload_into(tab: BrowserTab, kept: Str) {
+  tab.store(:unsent, "kept_hike", kept, is_heard: false)
+  tab.reload()
+}
 
 // What the dashboard says that each stretch holds.
 pub fn lace_shown(tab: BrowserTab) -> List<Int> {

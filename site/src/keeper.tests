@@ -1,12 +1,13 @@
 import json
 import test_tabs { BrowserTab, css, open_tab, wait }
 import ./hiking {
-  choose, go_to_next_burrow, holding, is_at_first_card, is_welcomed, lace_shown, next_chase,
-  next_win, open_hike, picks_shown, play_first_of_hike_12, replay, win, win_first_of_hike_12,
+  choose, go_to_next_burrow, is_at_first_card, is_welcomed, kept_text, lace_shown, next_chase,
+  next_win, open_hike, picks_shown, play_first_of_hike_12, reload_into, replay, win,
+  win_first_of_hike_12,
 }
 import ./playing { hold_space, is_reeling, open_game, strength, tension, text }
-import ./rules/bookmark { bookmark_for }
-import ./rules/hike { Hike, win_leaving }
+import ./rules/hike { Hike }
+import ./rules/samples { hike_after, holding }
 import ./words { seconds }
 
 with test_tabs
@@ -228,8 +229,7 @@ test "reloads all through a chase leave its end as it would have been, to the ti
 
 // Here the page has the most to check as it reads the chase.
 test "a chase comes back with the marmot at the back of a dead end" {
-  var hike = Hike(12)
-  hike.add_win(win_leaving([66, 85, 73, 85, 91]))
+  hike = hike_after(1)
   var chase = next_chase(hike)
   while chase.outcome is none and not chase.trail.has_reached(:dead_end) {
     is_near_fork = chase.trail.length > chase.burrow[0].length - 4000 and chase.trail.legs.size == 1
@@ -239,8 +239,7 @@ test "a chase comes back with the marmot at the back of a dead end" {
   expect chase.trail.has_reached(:dead_end)
 
   tab = open_hike(412)
-  tab.store(:unsent, "kept_hike", json.encode(bookmark_for(hike, chase)))
-  tab.reload()
+  reload_into(tab, kept_text(hike, chase: chase))
   expect text(tab, "h2") == "Paused" and text(tab, ".clock") == seconds(chase.ticks)
   expect lace_shown(tab) == holding(chase.lace)
 }

@@ -1,13 +1,11 @@
 // After "Next burrow" in a hike, the chase can't be started until the player has stopped pumping.
-import json
 import test_tabs { BrowserTab, css, open_blank_tab, wait }
 import ./hiking {
-  choose, lace_shown, next_chase, next_win, open_hike, picks_shown, play_first_of_hike_12,
-  turn_ticks, win_first_of_hike_12,
+  choose, kept_text, lace_shown, next_chase, next_win, open_hike, picks_shown,
+  play_first_of_hike_12, reload_into, turn_ticks, win_first_of_hike_12,
 }
 import ./playing { Way, hold_space, lift, put_down, text }
-import ./rules/bookmark { bookmark_for }
-import ./rules/hike { Hike, win_leaving }
+import ./rules/samples { hike_after }
 
 with test_tabs
 
@@ -76,18 +74,16 @@ test "Space that's held too soon never starts the chase, and a later press does"
 
 // A kept hike whose chase is a tick from its win.
 fn nearly_won() -> Text {
-  var hike = Hike(12)
-  hike.add_win(win_leaving([66, 85, 73]))
+  hike = hike_after(1, holds: [66, 85, 73])
   var chase = next_chase(hike)
   won = next_win(hike)
   for tick in 0..won.chase.ticks - 1 { chase.tick(won.turns[tick / turn_ticks]) }
-  json.encode(bookmark_for(hike, chase))
+  kept_text(hike, chase: chase)
 }
 
 fn open_win_card() -> BrowserTab {
   tab = open_hike(12)
-  tab.store(:unsent, "kept_hike", nearly_won())
-  tab.reload()
+  reload_into(tab, nearly_won())
   tab.click("Resume")
   wait(2s)
   tab

@@ -1,13 +1,12 @@
 // A tab that has fewer wins than the kept hike of the same number.
-import json
 import test_tabs { BrowserTab, css, open_tab, role, wait }
 import ./hiking {
-  go_to_next_burrow, holding, is_welcomed, lace_shown, next_chase, open_hike, picks_shown, win,
-  win_first_of_hike_12,
+  go_to_next_burrow, is_welcomed, kept_text, lace_shown, next_chase, open_hike, picks_shown,
+  reload_into, win, win_first_of_hike_12,
 }
 import ./playing { hold_space, text }
-import ./rules/bookmark { bookmark_for }
-import ./rules/hike { Hike, HikeNumber, win_leaving }
+import ./rules/hike { Hike }
+import ./rules/samples { hike_after, holding }
 
 with test_tabs
 
@@ -37,26 +36,22 @@ test "a tab shows the win that was made in another, and its pick doesn't take th
   }
 }
 
-// A kept hike's text. With `ticks`, a chase has been under way for that long.
-fn saved(number: HikeNumber, wins: Int, ticks: Int = 0) -> Text {
-  var hike = Hike(number)
-  for _ in 0..wins {
-    hike.add_win(win_leaving([66, 85, 73, 85, 91], lace: hike.patched_lace()))
-  }
+// The kept text of hike 12 between two chases.
+fn between_chases(wins: Int) -> Text { kept_text(hike_after(wins)) }
 
-  if ticks == 0 { return json.encode(bookmark_for(hike, none)) }
-
+// The same, 1.5 s into its next chase.
+fn in_a_chase(wins: Int) -> Text {
+  hike = hike_after(wins)
   var chase = next_chase(hike)
-  for _ in 0..ticks { chase.tick(false) }
-  json.encode(bookmark_for(hike, chase))
+  for _ in 0..150 { chase.tick(false) }
+  kept_text(hike, chase: chase)
 }
 
 type Place = first_card | first_chase | patches | chase | pause | loss
 
 // Puts a tab somewhere in hike 12, with one win at most.
 fn go_to(tab: BrowserTab, place: Place) {
-  tab.store(:unsent, "kept_hike", saved(12, 1), is_heard: false)
-  tab.reload()
+  reload_into(tab, between_chases(1))
   if place is :first_card | :first_chase { tab.press("r") }
   if place is :first_chase | :chase | :pause { tab.press("space") }
   if place == :pause { tab.press("p") }
@@ -87,7 +82,7 @@ test "wherever an old tab is, no press or wait changes the kept hike, and it sho
   set_time_limit(600s)
   tab = open_hike(12)
   place = Place.all[each(0..Place.all.size)]
-  further = [saved(12, 2), saved(12, 4, ticks: 150)]
+  further = [between_chases(2), in_a_chase(4)]
   for i, key in keys {
     go_to(tab, place)
     check_catches_up(tab, further[i % 2], () => tab.press(key))
@@ -121,12 +116,12 @@ test "an old tab's win card catches up too" {
   set_time_limit(300s)
   tab = open_hike(12)
   win_first_of_hike_12(tab)
-  check_catches_up(tab, saved(12, 3), () => tab.click("Next burrow"))
+  check_catches_up(tab, between_chases(3), () => tab.click("Next burrow"))
 }
 
 test "a tab that chooses the kept hike's number shows it, and the same press doesn't start it" {
   tab = open_hike(412)
-  check_catches_up(tab, saved(12, 2), () => {
+  check_catches_up(tab, between_chases(2), () => {
     tab.type("Hike number", "12")
     tab.click(each("Go", "Start"))
   })
@@ -137,18 +132,18 @@ test "a tab that chooses the kept hike's number shows it, and the same press doe
 test "typing the kept hike's number and then pressing something else doesn't forget it" {
   set_time_limit(120s)
   tab = open_hike(412)
-  tab.store(:unsent, "kept_hike", saved(12, 2))
+  tab.store(:unsent, "kept_hike", between_chases(2))
   for button in ["Start again", "Hike", "Burrow 4: The Sump"] {
     tab.type("Hike number", "12")
     tab.click(button)
-    expect tab.stored(:unsent, "kept_hike") == saved(12, 2)
+    expect tab.stored(:unsent, "kept_hike") == between_chases(2)
   }
 }
 
 test "a tab plays its own copy if the kept hike is another, no further on, or gone" {
   set_time_limit(120s)
   tab = open_hike(12)
-  for other in [saved(14, 3), saved(12, 1, ticks: 150), "null"] {
+  for other in [kept_text(hike_after(3, number: 14)), in_a_chase(1), "null"] {
     go_to(tab, :patches)
     tab.store(:unsent, "kept_hike", other)
     tab.click("Patch stretch 1")

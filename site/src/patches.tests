@@ -1,8 +1,9 @@
 // rules/hike.tests has the exact figures for picking. These use a lace that a real win has worn.
 import test_tabs { BrowserTab, css, wait }
-import ./hiking { go_to_next_burrow, holding, lace_shown, open_hike, picks_shown, win }
+import ./hiking { go_to_next_burrow, lace_shown, open_hike, picks_shown, win }
 import ./playing { strength, tension, text }
 import ./rules/hike { Hike }
+import ./rules/samples { holding }
 
 with test_tabs
 

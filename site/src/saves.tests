@@ -1,11 +1,9 @@
 // A killed browser can put everything in `:local` back as it was at some earlier time. The scripts
 // in test/ kill a real one.
-import json
 import test_tabs { BrowserTab, open_blank_tab, wait }
-import ./hiking { choose, win_first_of_hike_12 }
+import ./hiking { choose, kept_text, win_first_of_hike_12 }
 import ./playing { hold_space, text, win_first_burrow }
-import ./rules/bookmark { bookmark_for }
-import ./rules/hike { Hike, win_leaving }
+import ./rules/samples { hike_after }
 
 with test_tabs
 
@@ -27,13 +25,10 @@ fn reopened(tab: BrowserTab) -> Text {
 
 // What a player has from the versions that saved everything in `:local`.
 fn old_saves() -> Disk {
-  var hike = Hike(77)
-  hike.add_win(win_leaving([66, 85, 73, 85, 91]))
-
   var disk = Disk()
   disk["records"] = `{"burrows":{"The Sump":{"stars":2,"ticks":9000}}}`
   disk["hikes"] = `{"hikes":[[1,{"wins":5,"ticks":16500}],[77,{"wins":1}]]}`
-  disk["kept_hike"] = json.encode(bookmark_for(hike, none))
+  disk["kept_hike"] = kept_text(hike_after(1, number: 77))
   disk
 }
 

@@ -1,27 +1,17 @@
 import json
-import ./hike { win_leaving }
-import ./samples { trident }
-
-fn after_wins(wins: Int) -> Hike {
-  var hike = Hike(12)
-  for _ in 0..wins {
-    hike.add_win(win_leaving([66, 85, 73, 85, 91], lace: hike.patched_lace()))
-  }
-
-  hike
-}
+import ./samples { hike_after, trident, win_leaving }
 
 fn next_chase(hike: Hike) -> Chase { Chase(trident(rocks: [200]), lace: hike.patched_lace()) }
 
 fn saved(hike: Hike, latest: Chase?) -> Text { json.encode(bookmark_for(hike, latest)) }
 
 test "a hike is kept from its first win to its fourth" {
-  expect [0, 1, 2, 3, 4, 5].filter(wins => bookmark_for(after_wins(wins), none) is not none)
+  expect [0, 1, 2, 3, 4, 5].filter(wins => bookmark_for(hike_after(wins), none) is not none)
     == [1, 2, 3, 4]
 }
 
 test "a win is kept without its chase, and a loss isn't kept" {
-  hike = after_wins(2)
+  hike = hike_after(2)
   expect bookmark_for(hike, win_leaving([])) is some(kept) and kept.chase is none
 
   var chase = next_chase(hike)
@@ -31,7 +21,7 @@ test "a win is kept without its chase, and a loss isn't kept" {
 }
 
 test "a chase that's saved and read back between presses goes as it would have" (holds: List<u8>) {
-  hike = after_wins(1)
+  hike = hike_after(1)
   var unbroken = next_chase(hike), reloaded = next_chase(hike)
   for i, ticks in holds {
     if unbroken.outcome is not none { break }
@@ -48,7 +38,7 @@ test "a chase that's saved and read back between presses goes as it would have" 
 }
 
 test "a saved hike that breaks the rules can't be read" {
-  hike = after_wins(1)
+  hike = hike_after(1)
   text = saved(hike, next_chase(hike))
   (good, bad) = each(
     (`"number":12`, `"number":1000`),
@@ -69,7 +59,7 @@ test "a saved hike that breaks the rules can't be read" {
 }
 
 test "a kept chase only fits the burrow that it was started in" {
-  hike = after_wins(1)
+  hike = hike_after(1)
   kept = bookmark_for(hike, next_chase(hike)) else panic("it has a win")
   expect kept.fits(trident(rocks: [200])) and not kept.fits(trident(rocks: [201]))
   expect bookmark_for(hike, none) is some(between) and between.fits(trident())

@@ -1,27 +1,9 @@
-import ./burrow { point }
-import ./chase { weaken }
-import ./samples { trident, tunnel }
-
-// A win that leaves the first stretches holding this much, in a burrow that has no rocks.
-pub fn win_leaving(holds: [Int], take lace: Lace = Lace()) -> Chase {
-  var chase = Chase([tunnel(0, 0, 1, length: 131, ending: :exit)], lace: lace)
-  for i, left in holds { weaken(edit chase, i + 1, left * point) }
-  while chase.outcome is none { chase.tick(false) }
-  chase
-}
-
-fn after_a_win(holds: [Int]) -> Hike {
-  var hike = Hike(12)
-  hike.add_win(win_leaving(holds))
-  hike
-}
+import ./samples { hike_after, holding, trident, win_leaving }
 
 fn next_chase(hike: Hike) -> Chase { Chase(trident(), lace: hike.patched_lace()) }
 
-fn holding(lace: Lace) -> List<Int> { List.filled_by(24, i => lace.holds(i + 1) / point) }
-
 test "the three most worn start out picked, and one can be swapped for another that's worn" {
-  var hike = after_a_win([66, 85, 73, 85, 91])
+  var hike = hike_after(1, holds: [66, 85, 73, 85, 91])
   expect hike.picks.sorted() == [1, 2, 3]
   expect hike.toggle(4) is some(:no_patch_left)
   expect hike.toggle(2) is none
@@ -34,7 +16,7 @@ test "the three most worn start out picked, and one can be swapped for another t
 }
 
 test "with every pick taken back nothing is patched, and the patches aren't saved up" {
-  var hike = after_a_win([66, 85, 73, 85, 91])
+  var hike = hike_after(1, holds: [66, 85, 73, 85, 91])
   for stretch in 1..=3 { expect hike.toggle(stretch) is none }
   chase = next_chase(hike)
   expect holding(chase.lace)[..6] == [66, 85, 73, 85, 91, 100] and chase.limit() == 6600
@@ -45,8 +27,8 @@ test "with every pick taken back nothing is patched, and the patches aren't save
 }
 
 test "a lace with fewer than three worn stretches has just those picked" {
-  expect after_a_win([]).picks.is_empty()
-  expect after_a_win([100, 99, 100, 0]).picks.sorted() == [2, 4]
+  expect hike_after(1, holds: []).picks.is_empty()
+  expect hike_after(1, holds: [100, 99, 100, 0]).picks.sorted() == [2, 4]
 }
 
 // With so few values, stretches often tie and picks often repeat.

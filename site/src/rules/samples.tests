@@ -1,5 +1,8 @@
-// Small burrows for the rules' tests.
-import ./burrow { Direction, Ending, Spot, Tunnel, pixel }
+// Small burrows, wins and hikes for tests to start from.
+import ./burrow { Direction, Ending, Spot, Tunnel, pixel, point }
+import ./chase { Chase, weaken }
+import ./hike { Hike, HikeNumber }
+import ./lace { Lace }
 
 pub const level = Direction { right: 1000, down: 0 }
 pub const uphill = Direction { right: 707, down: -707 }
@@ -37,3 +40,21 @@ pub fn trident(rocks: [Size] = []) -> List<Tunnel> {
     tunnel(3, 1, 4, heading: downhill, ending: :den),
   ]
 }
+
+// A win that leaves the first stretches holding this much, in a burrow that has no rocks.
+pub fn win_leaving(holds: [Int], take lace: Lace = Lace()) -> Chase {
+  var chase = Chase([tunnel(0, 0, 1, length: 131, ending: :exit)], lace: lace)
+  for i, left in holds { weaken(edit chase, i + 1, left * point) }
+  while chase.outcome is none { chase.tick(false) }
+  chase
+}
+
+// A hike whose every win has left the first stretches holding this much.
+pub fn hike_after(wins: Int, number: HikeNumber = 12, holds: [Int] = [66, 85, 73, 85, 91]) -> Hike {
+  var hike = Hike(number)
+  for _ in 0..wins { hike.add_win(win_leaving(holds, lace: hike.patched_lace())) }
+  hike
+}
+
+// What each stretch holds, in whole points.
+pub fn holding(lace: Lace) -> List<Int> { List.filled_by(24, i => lace.holds(i + 1) / 100) }
