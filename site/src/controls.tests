@@ -63,6 +63,23 @@ test "a pause stops the clock and lets go of the reel, and the next press carrie
   expect is_reeling(tab) and tension(tab) > pull
 }
 
+test "P pauses and resumes a chase, but doesn't start one" {
+  tab = open_game()
+  tab.press("p")
+  wait(1s)
+  expect text(tab, "h2") == "1. The Front Porch" and text(tab, ".clock") == "0.0 s"
+
+  tab.click("Start")
+  wait(1s)
+  tab.press("p")
+  wait(2s)
+  expect text(tab, "h2") == "Paused" and text(tab, ".clock") == "1.0 s"
+
+  tab.press("p")
+  wait(1s)
+  expect tab.count(css(".notice")) == 0 and text(tab, ".clock") == "2.0 s"
+}
+
 test "leaving the tab pauses the chase" {
   tab = open_game()
   tab.key_down("space")

@@ -46,6 +46,14 @@ test "anything but a whole number from 1 to 999 is refused, and typing sets noth
   expect is_at_first_card(tab, 999)
 }
 
+test "Start again puts the hike's own number back in the field, and ends a refusal" {
+  tab = open_hike(12)
+  choose(tab, "1000")
+  expect is_refused(tab)
+  tab.click("Start again")
+  expect is_at_first_card(tab, 12) and tab.value("Hike number") == "12" and not is_refused(tab)
+}
+
 test "once a number is entered, Space reels" {
   tab = open_hike(412)
   hold_space(tab, 500ms)

@@ -4,7 +4,7 @@ import ./hiking {
   go_to_next_burrow, is_welcomed, kept_text, lace_shown, next_chase, open_hike, picks_shown,
   reload_into, win, win_first_of_hike_12,
 }
-import ./playing { hold_space, text }
+import ./playing { hold_space, open_game, text }
 import ./rules/hike { Hike }
 import ./rules/samples { hike_after, holding }
 
@@ -117,6 +117,56 @@ test "an old tab's win card catches up too" {
   tab = open_hike(12)
   win_first_of_hike_12(tab)
   check_catches_up(tab, between_chases(3), () => tab.click("Next burrow"))
+}
+
+test "a Next burrow that only catches up is still followed by the lull" {
+  set_time_limit(300s)
+  tab = open_hike(12)
+  win_first_of_hike_12(tab)
+  tab.store(:unsent, "kept_hike", between_chases(3), is_heard: false)
+  tab.click("Next burrow")
+  tab.click("Start")
+  expect text(tab, "h2") == "Hike 12, burrow 4 of 5"
+  wait(720ms)
+  tab.click("Start")
+  expect tab.count(css(".notice")) == 0
+}
+
+test "a pick that only catches up still clears the last one's refusal" {
+  tab = open_hike(12)
+  go_to(tab, :patches)
+  tab.click("Patch stretch 24")
+  expect text(tab, ".refused") == "Stretch 24 has no wear to patch."
+  tab.store(:unsent, "kept_hike", between_chases(2), is_heard: false)
+  tab.click("Patch stretch 24")
+  expect text(tab, "h2") == "Hike 12, burrow 3 of 5" and tab.count(css(".refused")) == 0
+}
+
+test "an M that only catches up leaves the sound on" {
+  tab = open_hike(12)
+  tab.store(:unsent, "kept_hike", between_chases(1), is_heard: false)
+  tab.press("m")
+  expect text(tab, "h2") == "Hike 12, burrow 2 of 5" and tab.is_visible("Turn the sound off")
+  tab.press("m")
+  expect tab.is_visible("Turn the sound on")
+}
+
+test "leaving the field opens any hike but the kept one, which waits for a start" {
+  set_time_limit(300s)
+  tab = open_game()
+  tab.resize(400, 600)
+  tab.click("Hike")
+  win_first_of_hike_12(open_hike(12))
+  for typed in ["412", "12"] {
+    tab.type("Hike number", typed)
+    tab.press("tab")
+    expect text(tab, "h2") == "Hike 412, burrow 1 of 5"
+  }
+
+  tab.click("Hold to reel")
+  wait(1s)
+  expect text(tab, "h2") == "Hike 12, burrow 2 of 5" and is_welcomed(tab)
+  expect text(tab, ".picks") == "Picked: 1, 2, 6" and text(tab, ".clock") == "0.0 s"
 }
 
 test "a tab that chooses the kept hike's number shows it, and the same press doesn't start it" {

@@ -1,6 +1,6 @@
 // rules/hike.tests has the exact figures for picking. These use a lace that a real win has worn.
 import test_tabs { BrowserTab, css, wait }
-import ./hiking { go_to_next_burrow, lace_shown, open_hike, picks_shown, win }
+import ./hiking { go_to_next_burrow, lace_shown, open_hike, picks_shown, win, win_first_of_hike_12 }
 import ./playing { strength, tension, text }
 import ./rules/hike { Hike }
 import ./rules/samples { holding }
@@ -73,6 +73,18 @@ test "resuming a chase doesn't patch the picks again" {
   (lace, clock) = (lace_shown(tab), text(tab, ".clock"))
   tab.click("Resume")
   expect (lace_shown(tab), text(tab, ".clock")) == (lace, clock)
+}
+
+test "a refusal shows for 4 s, and changes no pick" {
+  set_time_limit(300s)
+  tab = open_hike(12)
+  win_first_of_hike_12(tab)
+  tab.click("Next burrow")
+  tab.click("Patch stretch 24")
+  wait(3.9s)
+  expect text(tab, ".refused") == "Stretch 24 has no wear to patch."
+  wait(200ms)
+  expect tab.count(css(".refused")) == 0 and picks_shown(tab) == [1, 2, 6]
 }
 
 test "Tab leads from the card to the stretches" {

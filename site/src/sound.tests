@@ -1,5 +1,7 @@
 import test_tabs { css, wait }
-import ./playing { hold_space, open_game }
+import ./hiking { kept_text, open_hike }
+import ./playing { hold_space, open_game, text }
+import ./rules/samples { hike_after }
 
 // A browser that opens the sound suspended, and refuses so many requests before it resumes.
 shared type FakeSpeaker { refusals: Int, is_open: Bool = false, requests: Int = 0, tones: Int = 0 }
@@ -28,6 +30,15 @@ test "sound that's left suspended at the first hold is asked to resume when the 
   before = Speaker.requests
   tab.finger_up()
   expect Speaker.requests > before
+}
+
+test "a start opens the sound, even if it only catches an old tab up"
+    with test_tabs, Speaker = FakeSpeaker { refusals: -1 } {
+  tab = open_hike(12)
+  tab.store(:unsent, "kept_hike", kept_text(hike_after(1)), is_heard: false)
+  expect not Speaker.is_open
+  tab.click("Start")
+  expect text(tab, "h2") == "Hike 12, burrow 2 of 5" and Speaker.is_open
 }
 
 // Checks that one step asks for the sound to resume.
