@@ -1,6 +1,7 @@
 // The ways to hold the reel, and the game's other commands.
 import widgets/shortcuts { Command }
 import ./game
+import ./grips { Grip }
 import ./lull
 import ./sound
 
@@ -35,6 +36,13 @@ pub fn perform(action: Action) {
 
 pub fn close_help() { @shows_help = false }
 
+// Taking hold of the reel also starts the chase, or carries on with it.
+pub fn hold(grip: Grip) {
+  grips.hold_reel(grip)
+  lull.note_press(grip)
+  game.begin()
+}
+
 // Space reels wherever the focus is, so that a click on some other button can't take it away. A key
 // that repeats does nothing, or it would press the button on the card that ends a chase.
 pub fn press_key(event: KeyEvent) {
@@ -42,13 +50,13 @@ pub fn press_key(event: KeyEvent) {
   if event.key == "Enter" { lull.note_press(:key(event.key)) }
   if event.key == " " or (event.repeat and event.key == "Enter") { event.prevent_default() }
   if event.repeat { return }
-  if event.key == " " { game.hold(:key(event.key)) }
+  if event.key == " " { hold(:key(event.key)) }
   if @listener.press(event, @commands) is some(action) { perform(action) }
 }
 
 pub fn release_key(event: KeyEvent) {
   if event.key == " " and not @shows_help { event.prevent_default() }
-  game.let_go(:key(event.key))
+  grips.let_go_of_reel(:key(event.key))
 }
 
 // A key that's let go in another window is never reported, so leaving lets go of everything.
@@ -64,10 +72,10 @@ task pause_when_away {
 pub view Grippable(children: view(), ...div) {
   <div
     ...
-    on.pointerdown={if event.button == 0 { game.hold(:pointer(event.id)) }}
+    on.pointerdown={if event.button == 0 { hold(:pointer(event.id)) }}
     on.pointermove={}
-    on.pointerup={game.let_go(:pointer(event.id))}
-    on.pointercancel={game.let_go(:pointer(event.id))}
+    on.pointerup={grips.let_go_of_reel(:pointer(event.id))}
+    on.pointercancel={grips.let_go_of_reel(:pointer(event.id))}
     on.contextmenu={event.prevent_default()}
     style.touch-action="none"
   >

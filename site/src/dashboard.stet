@@ -16,7 +16,7 @@ pub view Dashboard() {
       <button
         class="primary"
         aria-pressed={game.is_reeling}
-        on.keydown.enter.prevent={if not event.repeat { game.hold(:key("Enter")) }}
+        on.keydown.enter.prevent={if not event.repeat { controls.hold(:key("Enter")) }}
       >
         "Hold to reel"
         <kbd class="wide-only" aria-hidden="true">"Space"</kbd>

@@ -2,6 +2,7 @@
 import storage
 import ./cues { cues_between }
 import ./digging/hikes { burrow_of }
+import ./grips
 import ./keeper
 import ./levels/level { Level, Plan }
 import ./levels/plans { plans }
@@ -28,9 +29,6 @@ const time_between_saves = 1s
 
 pub type Phase = ready | playing | paused | finale | over
 
-// The reel turns for as long as any key or pointer is holding it.
-pub type Grip = key(Text) | pointer(Int)
-
 // One of the seven burrows, by its place in `plans`, or a hike.
 pub type Outing = burrow(Int) | hike(Hike)
 
@@ -38,7 +36,6 @@ pub var outing = Outing.burrow(first_not_won())
 pub var level = Level(plans[first_not_won()])
 pub var chase = Chase(@level.tunnels)
 pub var phase = Phase.ready
-var grips = Set<Grip>()
 
 // Before a chase and in a pause, the card can be folded away to show the whole burrow.
 pub var is_card_folded = false
@@ -59,7 +56,7 @@ live is_at_trailhead = @phase == :ready and @outing is :hike(hike) and hike.wins
 // The browser has taken its graphics away, and hasn't given them back yet.
 var is_picture_lost = false
 
-pub live is_reeling = @phase == :playing and not @grips.is_empty()
+pub live is_reeling = @phase == :playing and grips.is_reel_held
 
 // The stretches to patch. This is none unless a hike is between two chases.
 pub live picks: List<Stretch>? = match @outing {
@@ -238,7 +235,7 @@ pub fn begin() {
 }
 
 pub fn pause() {
-  @grips = Set<Grip>()
+  grips.drop_reel()
   if @phase != :playing { return }
   @phase = :paused
   keep_hike()
@@ -250,14 +247,6 @@ pub fn lose_picture() {
 }
 
 pub fn regain_picture() { @is_picture_lost = false }
-
-pub fn hold(grip: Grip) {
-  @grips.add(grip)
-  lull.note_press(grip)
-  begin()
-}
-
-pub fn let_go(grip: Grip) { @grips.swap_remove(grip) }
 
 // The rules go in whole ticks, so a chase plays out the same way at any frame rate.
 task play {
