@@ -6,6 +6,7 @@ import ./controls { Grippable }
 import ./dashboard { Dashboard }
 import ./game
 import ./help { Help }
+import ./presses
 import ./speaker { Speaker, WebAudio }
 import ./stage { Stage }
 import ./top_bar { TopBar }
@@ -31,7 +32,7 @@ view Page() {
       }
     </div>
     <Dashboard/>
-    if controls.shows_help { <Help on.close={controls.close_help()}/> }
+    if presses.shows_help { <Help on.close={presses.close_help()}/> }
     <Tooltips/>
   </main>
 }

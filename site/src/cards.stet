@@ -3,6 +3,7 @@ import ./game
 import ./hike_field { HikeField }
 import ./levels/plans { plans }
 import ./lull
+import ./presses { Press }
 import ./rules/burrow { point }
 import ./rules/chase { Outcome }
 import ./rules/hike { Hike, HikeNumber, burrows_per_hike, hike_count }
@@ -10,6 +11,7 @@ import ./rules/lace { Stretch }
 import ./rules/logbook { Entry }
 import ./rules/score { lace_left }
 import ./stars { GoalList }
+import ./trailhead
 import ./words { seconds }
 
 view Card(title: Str, children: view()) {
@@ -21,7 +23,7 @@ view Card(title: Str, children: view()) {
 
 // The button stays put, so that a second press can't land on the picture and start the clock.
 pub view Foldable(children: view()) {
-  <button class="fold" class.folded={game.is_card_folded} on.click={game.toggle_card()}>
+  <button class="fold" class.folded={game.is_card_folded} on.click={presses.perform(:fold_card)}>
     if game.is_card_folded { "Show card" } else { "See burrow" }
   </button>
   if not game.is_card_folded { children() }
@@ -32,7 +34,7 @@ pub view Briefing() {
     :burrow(number) => <Card title="{number + 1}. {game.level.plan.name}">
       <p>{game.level.plan.hint}</p>
       <GoalList/>
-      <Onward on.go={game.begin()}>"Start"</Onward>
+      <Onward press={:start}>"Start"</Onward>
     </Card>
     :hike(hike) => <HikeBriefing hike={hike}/>
   }
@@ -46,7 +48,7 @@ view HikeBriefing(hike: Hike) {
       <p><Welcome/>"Pick up to three worn stretches below. A patch makes one new."</p>
       <p class="picks" role="status">{picked(hike.picks)}</p>
     }
-    <Onward on.go={game.begin()}>"Start"</Onward>
+    <Onward press={:start}>"Start"</Onward>
   </Card>
 }
 
@@ -61,7 +63,7 @@ fn picked(picks: [Stretch]) -> Text {
 }
 
 view Trailhead(number: HikeNumber) {
-  if game.is_number_refused {
+  if trailhead.is_refused {
     <p class="refusal" role="alert">"Type a whole number from 1 to {hike_count}."</p>
   } else {
     <p>{game.level.plan.hint}</p>
@@ -79,7 +81,7 @@ fn record(best: Entry) -> Text {
 }
 
 // A card's only button. While it's unavailable, it still has to keep the focus and hear presses.
-view Onward(children: view(), on.go) {
+view Onward(press: Press, children: view()) {
   <div class="buttons">
     <button
       id="onward"
@@ -87,7 +89,7 @@ view Onward(children: view(), on.go) {
       autofocus
       aria-disabled={lull.is_awaited}
       on.pointerdown={if event.button == 0 { lull.note_press(:pointer(event.id)) }}
-      on.click={on.go()}
+      on.click={presses.perform(press)}
     >
       children()
     </button>
@@ -98,7 +100,7 @@ pub view Paused() {
   <Card title="Paused">
     <p><Welcome/>{game.level.plan.hint}</p>
     if game.outing is :hike(_) { <p class="whereabouts">{game.level.plan.name}</p> }
-    <Onward on.go={game.begin()}>"Resume"</Onward>
+    <Onward press={:start}>"Resume"</Onward>
   </Card>
 }
 
@@ -115,10 +117,12 @@ pub view Result(outcome: Outcome) {
 
 view ResultButtons(number: Int, is_won: Bool) {
   if is_won and number + 1 < plans.size {
-    <button class="primary" autofocus on.click={game.open(number + 1)}>"Next burrow"</button>
-    <button on.click={game.start_again()}>"Play again"</button>
+    <button class="primary" autofocus on.click={presses.perform(:open_burrow(number + 1))}>
+      "Next burrow"
+    </button>
+    <button on.click={presses.perform(:restart)}>"Play again"</button>
   } else {
-    <button class="primary" autofocus on.click={game.start_again()}>
+    <button class="primary" autofocus on.click={presses.perform(:restart)}>
       if is_won { "Play again" } else { "Try again" }
     </button>
   }
@@ -135,11 +139,11 @@ view HikeResult(hike: Hike, outcome: Outcome) {
     </p>
     <p class="whereabouts">"{game.level.plan.name}. You won {hike.wins} of {burrows_per_hike}."</p>
     if hike.is_finished() {
-      <Onward on.go={game.open_hike(hike.next_number())}>"Next hike"</Onward>
+      <Onward press={:open_hike(hike.next_number())}>"Next hike"</Onward>
     } else if outcome == :boot_back {
-      <Onward on.go={game.go_to_next_burrow()}>"Next burrow"</Onward>
+      <Onward press={:next_burrow}>"Next burrow"</Onward>
     } else {
-      <Onward on.go={game.start_again()}>"Try again"</Onward>
+      <Onward press={:restart}>"Try again"</Onward>
     }
   </Card>
 }

@@ -1,13 +1,11 @@
-// The ways to hold the reel, and the game's other commands.
+// The ways to hold the reel, and the game's other keys.
 import widgets/shortcuts { Command }
 import ./game
 import ./grips { Grip }
 import ./lull
-import ./sound
+import ./presses { Press }
 
-pub type Action = pause | restart | mute | help
-
-pub live commands: List<Command<Action>> = [
+pub live commands: List<Command<Press>> = [
   Command { id: :pause, label: "Pause or resume", keys: "p" },
   Command {
     id: :restart,
@@ -18,29 +16,13 @@ pub live commands: List<Command<Action>> = [
   Command { id: :help, label: "How to play", keys: "h" },
 ]
 
-pub var shows_help = false
 var listener = shortcuts.Listener()
-
-pub fn perform(action: Action) {
-  if game.catch_up() { return }
-  match action {
-    :pause => if game.phase == :paused { game.begin() } else { game.pause() }
-    :restart => game.start_again()
-    :mute => sound.toggle()
-    :help => {
-      game.pause()
-      @shows_help = true
-    }
-  }
-}
-
-pub fn close_help() { @shows_help = false }
 
 // Taking hold of the reel also starts the chase, or carries on with it.
 pub fn hold(grip: Grip) {
   grips.hold_reel(grip)
   lull.note_press(grip)
-  game.begin()
+  presses.perform(:start)
 }
 
 // Space reels wherever the focus is, so that a click on some other button can't take it away. A key
@@ -51,11 +33,11 @@ pub fn press_key(event: KeyEvent) {
   if event.key == " " or (event.repeat and event.key == "Enter") { event.prevent_default() }
   if event.repeat { return }
   if event.key == " " { hold(:key(event.key)) }
-  if @listener.press(event, @commands) is some(action) { perform(action) }
+  if @listener.press(event, @commands) is some(press) { presses.perform(press) }
 }
 
 pub fn release_key(event: KeyEvent) {
-  if event.key == " " and not @shows_help { event.prevent_default() }
+  if event.key == " " and not presses.shows_help { event.prevent_default() }
   grips.let_go_of_reel(:key(event.key))
 }
 

@@ -10,7 +10,7 @@ import ./lull
 import ./rules/bookmark { bookmark_for }
 import ./rules/burrow { ticks_per_second }
 import ./rules/chase { Chase }
-import ./rules/hike { Hike, HikeNumber, Refusal, parse_number }
+import ./rules/hike { Hike, HikeNumber, Refusal }
 import ./rules/lace { Lace, Stretch }
 import ./rules/logbook { Entry }
 import ./rules/score { Best }
@@ -43,18 +43,8 @@ pub var is_card_folded = false
 // The page opened into a kept hike, and the player hasn't gone on with it yet.
 pub var is_back = false
 
-// What's in the field on a hike's first card.
-pub var typed_number = ""
-pub var is_number_refused = false
-
-tested claim if @outing is :hike(hike) and hike.wins == 0 and @phase != :ready {
-  parse_number(@typed_number) == some(hike.number)
-}
-
-live is_at_trailhead = @phase == :ready and @outing is :hike(hike) and hike.wins == 0
-
 // The browser has taken its graphics away, and hasn't given them back yet.
-var is_picture_lost = false
+pub var is_picture_lost = false
 
 pub live is_reeling = @phase == :playing and grips.is_reel_held
 
@@ -101,10 +91,13 @@ fn show_kept_hike() -> Bool {
   true
 }
 
-// If another tab has taken this hike further, this shows it and returns true. Every press calls it
-// first, since a tab that was frozen hasn't heard, and is then dropped as meant for the old screen.
+// If another tab has taken this hike further, this shows it and returns true.
 pub fn catch_up() -> Bool {
   :hike(hike) = @outing else return false
+  show_kept_if_ahead_of(hike)
+}
+
+pub fn show_kept_if_ahead_of(hike: Hike) -> Bool {
   keeper.kept() is some(bookmark) and bookmark.is_ahead_of(hike) and show_kept_hike()
 }
 
@@ -123,7 +116,7 @@ task catch_up_on_return {
 }
 
 // Has the browser keep the hike as it stands, or forget it if it's over.
-fn keep_hike() {
+pub fn keep_hike() {
   if catch_up() { return }
   :hike(hike) = @outing else return
   latest: Chase? = if @phase == :ready { none } else { @chase }
@@ -131,61 +124,15 @@ fn keep_hike() {
 }
 
 // Sets up a new chase in one of the seven burrows.
-pub fn open(burrow: Int) {
-  if catch_up() { return }
-  keeper.forget()
-  show_burrow(burrow)
-}
-
-fn show_burrow(burrow: Int) {
+pub fn show_burrow(burrow: Int) {
   @outing = :burrow(burrow)
   set_up(Level(plans[burrow]), Lace())
 }
 
-pub fn open_hike(number: HikeNumber) {
-  if catch_up() { return }
-  keeper.forget()
-  @outing = :hike(Hike(number))
-  @typed_number = "{number}"
-  @is_number_refused = false
-  walk_on()
-}
-
-pub fn type_number(typed: Str) { @typed_number = typed }
-
-// The kept hike's number waits for Go or a start. A press that left the field might abandon it.
-pub fn leave_number() {
-  is_kept = keeper.kept() is some(bookmark) and parse_number(@typed_number) == bookmark.hike.number
-  if not is_kept { choose_number() }
-}
-
-// Opens the hike whose number is in the field, or refuses what's there.
-pub fn choose_number() {
-  if catch_up() or not @is_at_trailhead { return }
-  chosen = parse_number(@typed_number)
-  @is_number_refused = chosen is none
-  if chosen is some(number) and @outing != :hike(Hike(number)) { open_hike(number) }
-}
-
-pub fn open_unfinished_hike() { open_hike(saves.logbook.lowest_unfinished()) }
-
-pub fn go_to_next_burrow() {
-  walk_on()
-  lull.start_waiting()
-}
-
 // Sets up the hike's next chase. Its lace isn't patched until it begins.
-fn walk_on() {
-  if catch_up() { return }
-  :hike(hike) = @outing else return
+pub fn show_hike(hike: Hike) {
   set_up(burrow_of(hike.number, hike.wins), hike.lace)
-}
-
-pub fn start_again() {
-  match @outing {
-    :burrow(number) => open(number)
-    :hike(hike) => open_hike(hike.number)
-  }
+  @outing = :hike(hike)
 }
 
 fn set_up(take next: Level, take lace: Lace) {
@@ -198,34 +145,14 @@ fn set_up(take next: Level, take lace: Lace) {
 }
 
 pub fn toggle_pick(stretch: Stretch) -> Refusal? {
-  if catch_up() { return none }
-  refusal = if edit @outing is :hike(hike) { hike.toggle(stretch) } else { none }
-  if refusal is none { keep_hike() }
-  refusal
+  if edit @outing is :hike(hike) { hike.toggle(stretch) } else { none }
 }
 
-pub fn toggle_card() {
-  if not catch_up() { @is_card_folded = not @is_card_folded }
-}
+pub fn toggle_card() { @is_card_folded = not @is_card_folded }
+pub fn unfold_card() { @is_card_folded = false }
 
-// Starts the chase, or carries on with it.
-pub fn begin() {
-  sound.wake()
-  if catch_up() or @is_picture_lost { return }
-  if lull.is_awaited {
-    lull.start_waiting()
-    return
-  }
-
-  @is_card_folded = false
-
-  // A press on the reel or the picture comes before the field hears that it's been left.
-  if @is_at_trailhead {
-    choose_number()
-    has_caught_up = not @is_at_trailhead
-    if @is_number_refused or has_caught_up { return }
-  }
-
+// Starts the clock, unless the chase is over. A hike's picks are patched as its chase starts.
+pub fn play() {
   if @phase == :ready and @outing is :hike(hike) {
     @chase = Chase(@level.tunnels, lace: hike.patched_lace())
   }
@@ -249,7 +176,7 @@ pub fn lose_picture() {
 pub fn regain_picture() { @is_picture_lost = false }
 
 // The rules go in whole ticks, so a chase plays out the same way at any frame rate.
-task play {
+task run_frames {
   run while @phase == :playing
 
   var last_frame = await Window.next_frame()

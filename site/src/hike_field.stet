@@ -1,11 +1,19 @@
 // The field on a hike's first card that chooses another hike.
-import ./game
+import ./keeper
+import ./presses
+import ./trailhead
 
 pub view HikeField() {
   // Space is only a space in the field, so the focus moves on to where it reels.
   fn submit() {
-    game.choose_number()
-    if not game.is_number_refused { Window.focus("onward") }
+    presses.perform(:choose_number)
+    if not trailhead.is_refused { Window.focus("onward") }
+  }
+
+  // The kept hike's number waits for Go or a start. A press that left the field might abandon it.
+  fn leave() {
+    is_kept = keeper.kept() is some(bookmark) and trailhead.number == bookmark.hike.number
+    if not is_kept { presses.perform(:choose_number) }
   }
 
   <form on.submit={submit()}>
@@ -14,10 +22,10 @@ pub view HikeField() {
       <input
         inputmode="numeric"
         autocomplete="off"
-        aria-invalid={game.is_number_refused}
-        value={game.typed_number}
-        on.input={game.type_number(value)}
-        on.change={game.leave_number()}
+        aria-invalid={trailhead.is_refused}
+        value={trailhead.typed}
+        on.input={trailhead.type_in(value)}
+        on.change={leave()}
       />
     </label>
     <button>"Go"</button>

@@ -1,5 +1,5 @@
 // Between a hike's chases, the dashboard's stretches are buttons that pick them for a patch.
-import ./game
+import ./presses
 import ./rules/hike { Refusal }
 import ./rules/lace { Stretch }
 
@@ -10,7 +10,7 @@ var refused: Text? = none
 action toggle(stretch: Stretch) {
   restart if running
 
-  @refused = game.toggle_pick(stretch).map(refusal => words(refusal, stretch))
+  @refused = presses.perform(:pick(stretch)).map(refusal => words(refusal, stretch))
   await sleep(refusal_time)
   @refused = none
 }

@@ -1,8 +1,8 @@
 // The title, the choice of burrows, the clock and the buttons.
 import icons { Icon }
-import ./controls { Action }
 import ./game
 import ./levels/plans { plans }
+import ./presses { Press }
 import ./sound
 import ./stars { star_row }
 import ./words { seconds }
@@ -12,31 +12,27 @@ pub view TopBar() {
     <h1>"Reeling In the Marmot"</h1>
     <Burrows/>
     <Stopwatch/>
-    <Tool action={:pause} label="Pause" keys="P" disabled={game.phase != :playing}>
+    <Tool press={:pause} label="Pause" keys="P" disabled={game.phase != :playing}>
       <Icon name={icons.pause}/>
     </Tool>
-    <Tool action={:restart} label="Start again" keys="R"><Icon name={icons.rotate_ccw}/></Tool>
-    <Tool
-      action={:mute}
-      label="Turn the sound {if sound.is_muted { "on" } else { "off" }}"
-      keys="M"
-    >
+    <Tool press={:restart} label="Start again" keys="R"><Icon name={icons.rotate_ccw}/></Tool>
+    <Tool press={:mute} label="Turn the sound {if sound.is_muted { "on" } else { "off" }}" keys="M">
       <Icon name={if sound.is_muted { icons.volume_x } else { icons.volume_2 }}/>
     </Tool>
-    <Tool action={:help} label="How to play" keys="H">
+    <Tool press={:help} label="How to play" keys="H">
       <Icon name={icons.circle_question_mark}/>
     </Tool>
   </header>
 }
 
-view Tool(action: Action, label: Str, keys: Str, children: view(), ...button) {
+view Tool(press: Press, label: Str, keys: Str, children: view(), ...button) {
   <button
     ...
     class="ghost icon"
     aria-label={label}
     data-tip={label}
     data-tip-keys={keys}
-    on.click={controls.perform(action)}
+    on.click={presses.perform(press)}
   >
     children()
   </button>
@@ -51,7 +47,7 @@ view Burrows() {
         aria-label="Burrow {number + 1}: {plan.name}"
         aria-description="{stars} of 3 stars"
         aria-pressed={game.outing is :burrow(open) and open == number}
-        on.click={game.open(number)}
+        on.click={presses.perform(:open_burrow(number))}
       >
         <b>{number + 1}</b>
         <small class.won={stars > 0} aria-hidden="true">{star_row(stars)}</small>
@@ -60,7 +56,7 @@ view Burrows() {
     <button
       class="plain hike"
       aria-pressed={game.outing is :hike(_)}
-      on.click={game.open_unfinished_hike()}
+      on.click={presses.perform(:open_unfinished_hike)}
     >
       "Hike"
     </button>
