@@ -6,6 +6,7 @@ import ./controls { Grippable }
 import ./dashboard { Dashboard }
 import ./game
 import ./help { Help }
+import ./opening  // Nothing calls it. Its task starts with the page.
 import ./presses
 import ./speaker { Speaker, WebAudio }
 import ./stage { Stage }

@@ -10,6 +10,7 @@ import ./rules/hike { Hike, HikeNumber, burrows_per_hike, hike_count }
 import ./rules/lace { Stretch }
 import ./rules/logbook { Entry }
 import ./rules/score { lace_left }
+import ./saves
 import ./stars { GoalList }
 import ./trailhead
 import ./words { seconds }
@@ -70,7 +71,7 @@ view Trailhead(number: HikeNumber) {
   }
   <div class="choice">
     <HikeField/>
-    <p class="record">{record(game.best_on(number))}</p>
+    <p class="record">{record(saves.logbook.entry(number))}</p>
   </div>
 }
 

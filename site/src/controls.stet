@@ -1,5 +1,6 @@
 // The ways to hold the reel, and the game's other keys.
 import widgets/shortcuts { Command }
+import ./frames
 import ./game
 import ./grips { Grip }
 import ./lull
@@ -45,7 +46,7 @@ pub fn release_key(event: KeyEvent) {
 task pause_when_away {
   loop {
     await Window.wait_for(["blur", "visibilitychange", "pagehide"])
-    game.pause()
+    frames.pause()
   }
 }
 

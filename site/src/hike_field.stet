@@ -12,7 +12,7 @@ pub view HikeField() {
 
   // The kept hike's number waits for Go or a start. A press that left the field might abandon it.
   fn leave() {
-    is_kept = keeper.kept() is some(bookmark) and trailhead.number == bookmark.hike.number
+    is_kept = trailhead.number is some(number) and keeper.is_kept(number)
     if not is_kept { presses.perform(:choose_number) }
   }
 

@@ -1,74 +1,81 @@
-// The one hike that the browser keeps. It has a key of its own, apart from the stars and records.
+// Keeps the hike that's being played and the one that's saved in step. This tab saves its own, and
+// catches up if another tab has taken the same hike further.
 import storage
-import ./rules/bookmark { Bookmark }
-import ./rules/hike { HikeNumber }
+import ./digging/hikes { burrow_of }
+import ./game
+import ./rules/bookmark { bookmark_for }
+import ./rules/chase { Chase }
+import ./rules/hike { Hike, HikeNumber }
 import ./saves
 
-pub const key = "kept_hike"
-
-// The notice of a failed save would cover the reel. A win's record brings it up anyway.
-live slot = storage.slot<Bookmark?>(key, none, area: :unsent, shows_notice: false)
-
-// An older version's hike counts until one is kept or forgotten here.
-live old_slot = storage.slot<Bookmark?>(key, none, shows_notice: false)
-
-// Until `finish_opening`, this stands in for the storage.
-var draft: Bookmark? = stored()
-var is_opening = true
+const time_between_saves = 1s
 
 // The kept hike that this tab last showed or saved. It doesn't forget any other.
 var own: HikeNumber? = none
 
-fn stored() -> Bookmark? {
-  if Storage.get(:unsent, key) is none { @old_slot.value } else { @slot.value }
+pub fn disown() { @own = none }
+
+pub fn is_kept(number: HikeNumber) -> Bool {
+  saves.kept_hike() is some(bookmark) and bookmark.hike.number == number
 }
 
-pub fn kept() -> Bookmark? {
-  if @is_opening { return @draft }
-  @slot.read_again()
-  @old_slot.read_again()
-  stored()
-}
-
-// The tab now shows the kept hike, so it may forget it.
-pub fn adopt() { @own = kept()?.hike.number }
-
-pub fn keep(take bookmark: Bookmark) {
-  @own = bookmark.hike.number
-  save(bookmark)
+// Has the browser keep the hike as it stands, or forget it if it's over. A chase is also saved
+// without any press, so this has to look for itself that it isn't taking back another tab's win.
+pub fn keep_hike() {
+  if catch_up() { return }
+  :hike(hike) = game.outing else return
+  latest: Chase? = if game.phase == :ready { none } else { game.chase }
+  if bookmark_for(hike, latest) is some(bookmark) {
+    @own = hike.number
+    saves.set_kept_hike(bookmark)
+  } else {
+    forget()
+  }
 }
 
 pub fn forget() {
-  number = @own.take() else return
-  if kept() is some(bookmark) and bookmark.hike.number == number { save(none) }
+  if @own.take() is some(number) and is_kept(number) { saves.set_kept_hike(none) }
 }
 
-fn save(take bookmark: Bookmark?) {
-  if @is_opening {
-    @draft = bookmark
-    return
-  }
+// Leaving the page pauses the chase, which keeps it. This is for a page that dies with no warning.
+task keep_while_playing {
+  run while game.phase == :playing
 
-  // A forgotten hike is saved as none, since a kill can bring back an older version's. If the
-  // storage is full, the keys can still be removed.
-  @slot.set(bookmark)
-  if bookmark is none {
-    _ = Storage.set(:local, key, none)
-    if @slot.has_failed { _ = Storage.set(:unsent, key, none) }
+  loop {
+    // allow(stops-itself): catching up stops the chase, and this task with it.
+    keep_hike()
+    await sleep(time_between_saves)
   }
 }
 
-// Waits for what a kill took to be put back. Returns true if the page opened with the wrong hike,
-// and then drops whatever was done with that.
-pub fn finish_opening() -> Bool {
-  opened_with = stored()
-  await until not saves.is_restoring
-  @is_opening = false
-  if kept() != opened_with {
-    @own = none
-    return true
-  }
+// Returns false if there's none to show.
+pub fn show_kept_hike() -> Bool {
+  bookmark = saves.kept_hike() else return false
+  reached = burrow_of(bookmark.hike.number, bookmark.hike.wins)
+  if not bookmark.fits(reached.tunnels) { return false }
 
-  if @draft != opened_with { save(@draft) }
-  false
+  @own = bookmark.hike.number
+  game.come_back_to(bookmark, reached)
+  true
+}
+
+pub fn show_kept_if_ahead_of(hike: Hike) -> Bool {
+  saves.kept_hike() is some(bookmark) and bookmark.is_ahead_of(hike) and show_kept_hike()
+}
+
+// If another tab has taken this hike further, this shows it and returns true.
+pub fn catch_up() -> Bool { game.outing is :hike(hike) and show_kept_if_ahead_of(hike) }
+
+// A hidden tab waits until it's seen, since the hike may have gone further still by then.
+fn catch_up_if_seen() {
+  if Window.is_visible() { _ = catch_up() }
+}
+
+live other_tabs = storage.watch(saves.hike_key, on.outside_change: catch_up_if_seen())
+
+task catch_up_on_return {
+  loop {
+    await Window.wait_for(["focus", "visibilitychange", "pageshow"])
+    catch_up_if_seen()
+  }
 }

@@ -6,7 +6,7 @@ import ./hiking {
   win_first_of_hike_12,
 }
 import ./playing { hold_space, is_reeling, open_game, strength, tension, text }
-import ./rules/hike { Hike }
+import ./rules/bookmark { Bookmark }
 import ./rules/samples { hike_after, holding }
 import ./words { seconds }
 

@@ -1,5 +1,6 @@
 // All that the player can ask of the game. A new key or button gets a case in Press, and its
 // handler calls `perform`, which sees to it that an old tab catches up first.
+import ./frames
 import ./game
 import ./keeper
 import ./lull
@@ -7,6 +8,7 @@ import ./rules/hike { Hike, HikeNumber, Refusal }
 import ./rules/lace { Stretch }
 import ./saves
 import ./sound
+import ./stage
 import ./trailhead
 
 pub type Press =
@@ -32,7 +34,7 @@ pub fn close_help() { @shows_help = false }
 pub fn perform(press: Press) -> ignorable Refusal? {
   // Even a press that's dropped lets the browser open the sound, and may be part of a run of them.
   if press is :start { sound.wake() }
-  refusal = if game.catch_up() { none } else { carry_out(press) }
+  refusal = if keeper.catch_up() { none } else { carry_out(press) }
   if press is :next_burrow { lull.start_waiting() }
   refusal
 }
@@ -59,7 +61,7 @@ fn carry_out(press: Press) -> Refusal? {
 // Starts the chase or carries on with it, unless something is in the way.
 fn begin() {
   // These two come first, since a press that they ignore mustn't unfold the card or take a number.
-  if game.is_picture_lost { return }
+  if stage.is_picture_lost { return }
   if lull.is_awaited {
     lull.start_waiting()
     return
@@ -83,12 +85,12 @@ fn pause_or_resume() {
     sound.wake()
     begin()
   } else {
-    game.pause()
+    frames.pause()
   }
 }
 
 fn open_help() {
-  game.pause()
+  frames.pause()
   @shows_help = true
 }
 
@@ -109,7 +111,7 @@ fn open_hike(number: HikeNumber) {
   keeper.forget()
   trailhead.fill_in(number)
   hike = Hike(number)
-  if not game.show_kept_if_ahead_of(hike) { game.show_hike(hike) }
+  if not keeper.show_kept_if_ahead_of(hike) { game.show_hike(hike) }
 }
 
 fn choose_number() {
@@ -120,6 +122,6 @@ fn choose_number() {
 
 fn pick(stretch: Stretch) -> Refusal? {
   refusal = game.toggle_pick(stretch)
-  if refusal is none { game.keep_hike() }
+  if refusal is none { keeper.keep_hike() }
   refusal
 }

@@ -1,9 +1,13 @@
 // The canvas, and the loop that paints it.
 import browser
+import ./frames
 import ./game
 import ./levels/level { Level }
 import ./picture/camera { Camera }
 import ./picture/scene { Backdrop }
+
+// The browser has taken its graphics away, and hasn't given them back yet.
+pub var is_picture_lost = false
 
 // A reset of the browser's graphics leaves every canvas blank, and that includes the backdrop's.
 var is_backdrop_wiped = false
@@ -14,10 +18,14 @@ pub view Stage() {
 
 fn paint(canvas: HTMLCanvasElement) {
   pen = canvas.get_context("2d") else return
-  canvas.on_contextlost(_ => game.lose_picture())
+  canvas.on_contextlost(_ => {
+    @is_picture_lost = true
+    frames.pause()
+  })
+
   canvas.on_contextrestored(_ => {
     @is_backdrop_wiped = true
-    game.regain_picture()
+    @is_picture_lost = false
   })
 
   var backdrop: Backdrop? = none
@@ -65,5 +73,5 @@ action watch_backdrop(canvas: HTMLCanvasElement) {
 
   _ = await canvas.next_contextlost()
   @is_backdrop_wiped = true
-  game.pause()
+  frames.pause()
 }

@@ -1,6 +1,7 @@
 // The stars that a burrow offers, and the ones that have been won.
 import ./game
 import ./rules/score { Stars }
+import ./saves
 import ./words { seconds }
 
 pub fn star_row(stars: Stars) -> Text { "★".repeat(stars) + "☆".repeat(3 - stars) }
@@ -19,7 +20,7 @@ pub view GoalList() {
         "Weakest stretch {goals.lace} or more"
       </Goal>
     </ul>
-    if game.best_in(game.level.plan) is some(best) {
+    if saves.best_in(game.level.plan) is some(best) {
       <span class="best">"Best {seconds(best.ticks)}"</span>
     }
   </div>

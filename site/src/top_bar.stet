@@ -3,6 +3,7 @@ import icons { Icon }
 import ./game
 import ./levels/plans { plans }
 import ./presses { Press }
+import ./saves
 import ./sound
 import ./stars { star_row }
 import ./words { seconds }
@@ -41,7 +42,7 @@ view Tool(press: Press, label: Str, keys: Str, children: view(), ...button) {
 view Burrows() {
   <nav aria-label="Burrows">
     for number, plan in plans key number {
-      stars = game.best_in(plan)?.stars else 0
+      stars = saves.best_in(plan)?.stars else 0
       <button
         class="plain"
         aria-label="Burrow {number + 1}: {plan.name}"
