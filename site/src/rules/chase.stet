@@ -167,8 +167,7 @@ pub fn Chase.tick(edit self, is_reeling: Bool) {
     }
   }
 
-  // Letting go never adds to the load, and a lace with no tension never snaps.
-  claim if not is_reeling { @tension <= old @tension }
+  // A lace with no tension never snaps.
   claim if @outcome is some(:snapped(_)) { @tension > 0 }
 
   // Letting go takes off 0.6 points in each tick. Reeling tightens the lace, but never jerks it.

@@ -24,10 +24,12 @@ pub fn Logbook.add(edit self, hike: Hike) {
 
   claim every other: Int { other == hike.number or @entry(other) == old @entry(other) }
 
-  var best = @entry(hike.number)
-  best.wins = max(best.wins, hike.wins)
-  if hike.is_finished() { best.ticks = min(best.ticks else hike.ticks, hike.ticks) }
-  @hikes[hike.number] = best
+  earned = Entry {
+    wins: hike.wins,
+    ticks: if hike.is_finished() { some(hike.ticks) } else { none },
+  }
+
+  @hikes[hike.number] = @entry(hike.number).better(earned)
 }
 
 // The most wins and the better time that either has for each hike.

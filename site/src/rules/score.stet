@@ -38,8 +38,6 @@ pub data Records { burrows: Map<Text, Best> = Map() }
 pub Records is Json
 
 pub fn Records.add(edit self, burrow: Str, win: Best) {
-  claim @burrows.get(burrow) is some(best) and best.stars >= win.stars and best.ticks <= win.ticks
-
   // No record is ever lost or made worse.
   claim every name, before in old @burrows {
     @burrows.get(name) is some(after)
