@@ -30,8 +30,15 @@ pub fn burrow_of(number: HikeNumber, index: Int) -> Level {
     tries += 1
     if tries == patience { forks = forks.map(fork => fork.plainer()) }
     plot = tunnels.dig(edit rng, forks) else continue
-    var plan = Plan { name, hint, goals: none, ground: plot.ground, passages: plot.passages }
-    plan.skyline = number * burrows_per_hike + index
+    var plan = Plan {
+      name,
+      hint,
+      goals: none,
+      ground: plot.ground,
+      passages: plot.passages,
+      scenery: scenery_of(number, index),
+    }
+
     if rng.below(3) == 0 { mirror(edit plan) }
 
     // Tiring the marmot for a climb is hard enough on the lace without an extra rock.
@@ -39,6 +46,12 @@ pub fn burrow_of(number: HikeNumber, index: Int) -> Level {
     rock_count = fewest_rocks[index] + (if has_climb { 0 } else { rng.below(2) })
     if furnished(edit rng, Level(plan), rock_count) is some(level) { return level }
   }
+}
+
+// Each burrow has a seed of its own. The offset only keeps the scenery that players already know.
+fn scenery_of(number: HikeNumber, index: Int) -> Int {
+  offset = if number < 10 { 21 } else if number < 100 { 22 } else { 23 }
+  offset + number * burrows_per_hike + index
 }
 
 // Adds the rocks, unless the tunnels wouldn't make a fair chase.

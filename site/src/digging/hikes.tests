@@ -55,6 +55,12 @@ test "a number always gives the same five burrows" {
   expect fingerprint == 96_192_583
 }
 
+test "a number always gives the same scenery" {
+  expect burrows_of(12).map(level => level.plan.scenery) == [82, 83, 84, 85, 86]
+  expect [1, 9, 10, 99, 100, 999].map(number => burrow_of(number, 0).plan.scenery)
+    == [26, 66, 72, 517, 523, 5018]
+}
+
 fn figures_of(level: Level) -> List<Int> {
   var figures = List<Int>()
   for tunnel in level.tunnels {

@@ -25,8 +25,8 @@ pub data Plan {
   goals: Goals?,
   ground: List<(Int, Int)>,
   passages: List<Passage>,
-  // Burrows whose names are as long as each other get different mountains and trees by this.
-  skyline: Int = 0,
+  // The seed that places the clouds, mountains and trees. Any number will do.
+  scenery: Int,
 }
 
 // A tunnel's id is its position in both lists.

@@ -30,6 +30,7 @@ const front_porch = Plan {
       ending: :den,
     },
   ],
+  scenery: 15,
 }
 
 const short_of_breath = Plan {
@@ -51,6 +52,7 @@ const short_of_breath = Plan {
       ending: :den,
     },
   ],
+  scenery: 15,
 }
 
 const three_ways = Plan {
@@ -70,6 +72,7 @@ const three_ways = Plan {
     Passage { through: [(860, 392), (950, 388), (1050, 398), (1160, 372)], ending: :dead_end },
     Passage { through: [(860, 392), (898, 457), (960, 530), (1090, 562)], ending: :den },
   ],
+  scenery: 10,
 }
 
 const sump = Plan {
@@ -92,6 +95,7 @@ const sump = Plan {
     },
     Passage { through: [(920, 530), (1005, 515), (1085, 535), (1180, 555)], ending: :den },
   ],
+  scenery: 8,
 }
 
 const flint_gallery = Plan {
@@ -116,6 +120,7 @@ const flint_gallery = Plan {
     Passage { through: [(1000, 315), (995, 255), (935, 222), (830, 240)], ending: :dead_end },
     Passage { through: [(1000, 315), (1050, 365), (1110, 410), (1190, 415)], ending: :dead_end },
   ],
+  scenery: 13,
 }
 
 const roundabout = Plan {
@@ -141,6 +146,7 @@ const roundabout = Plan {
     Passage { through: [(1010, 300), (1085, 290), (1145, 245), (1170, 160)], ending: :exit },
     Passage { through: [(1010, 300), (1045, 360), (1100, 410), (1190, 420)], ending: :dead_end },
   ],
+  scenery: 14,
 }
 
 const old_warren = Plan {
@@ -166,4 +172,5 @@ const old_warren = Plan {
     Passage { through: [(1040, 280), (1115, 272), (1180, 240), (1200, 165)], ending: :exit },
     Passage { through: [(1040, 280), (1032, 228), (985, 205), (915, 215)], ending: :dead_end },
   ],
+  scenery: 14,
 }

@@ -29,9 +29,8 @@ pub fn Backdrop.new(level: Level, camera: Camera, density: F64) -> Backdrop {
   pen = canvas.get_context("2d") else panic("a new canvas has a 2D context")
   look_from(pen, corner, density)
 
-  seed = level.plan.name.size + level.plan.skyline
-  landscape.draw_distance(pen, corner, size, seed)
-  landscape.draw_pines(pen, level, corner.x, corner.x + size.x, seed)
+  landscape.draw_distance(pen, corner, size, level.plan.scenery)
+  landscape.draw_pines(pen, level, corner.x, corner.x + size.x, level.plan.scenery)
   pen.save()
   earth.draw_soil(pen, level, corner, size)
   earth.draw_burrow(pen, level)
