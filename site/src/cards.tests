@@ -1,6 +1,7 @@
 import test_tabs { becomes_true, css, wait }
 import ./levels/angler
 import ./levels/level { Level }
+import ./levels/plans { sump }
 import ./playing { color, hold_space, is_occupied, open_game, tension, text, win_first_burrow }
 import ./rules/chase { Chase }
 
@@ -75,7 +76,7 @@ fn can_hold_on(take chase: Chase) -> Bool {
 // Sends the marmot into The Sump's dead end, and then hauls it 200 pixels and lets it run back
 // until the lace holds less than 29. Gives how long to hold the reel or leave it, in turn.
 fn turns_that_fray_the_lace() -> List<(Bool, Duration)> {
-  var chase = Chase(Level(plans[3]).tunnels), was_cornered = false
+  var chase = Chase(Level(sump).tunnels), was_cornered = false
   var turns: List<(Bool, Duration)> = [(false, 0ms)]
   while chase.outcome is none and chase.limit() >= 2900 {
     was_cornered = was_cornered or chase.trail.has_reached(:dead_end)

@@ -3,17 +3,17 @@ import test_tabs { BoundingBox, BrowserTab, TestColor, css, wait }
 import ./digging/hikes { burrow_of }
 import ./geometry/vector { Vector, xy }
 import ./hiking { go_to_next_burrow, is_welcomed, picks_shown, win_first_of_hike_12 }
-import ./levels/level { Level }
-import ./levels/plans { plans }
-import ./playing { color, hold_space, open_game, text }
+import ./levels/level { Level, Plan }
+import ./levels/plans { front_porch, old_warren, plans, short_of_breath }
+import ./playing { choose_burrow, color, hold_space, open_game, text }
 import ./rules/hike { Hike }
 
 with test_tabs
 
-fn open_phone(width: Int, height: Int, number: Int) -> BrowserTab {
+fn open_phone(width: Int, height: Int, plan: Plan) -> BrowserTab {
   tab = open_game()
   tab.resize(width, height)
-  tab.click("Burrow {number + 1}: {plans[number].name}")
+  choose_burrow(tab, plan)
   wait(200ms)
   tab
 }
@@ -82,7 +82,7 @@ fn shows(tab: BrowserTab, place: Vector, is_right: fn(TestColor) -> Bool) -> Boo
 }
 
 test "at 640 by 360, all of The Old Warren can be seen before the chase and in a pause" {
-  (tab, level) = (open_phone(640, 360, 6), Level(plans[6]))
+  (tab, level) = (open_phone(640, 360, old_warren), Level(old_warren))
   check_burrow(tab, level)
   wait(1s)
   expect text(tab, ".clock") == "0.0 s"
@@ -97,7 +97,7 @@ test "at 640 by 360, all of The Old Warren can be seen before the chase and in a
 }
 
 test "at 320 by 568, the limit, every stretch and all of the button are on the screen" {
-  tab = open_phone(320, 568, 0)
+  tab = open_phone(320, 568, front_porch)
   expect text(tab, ".tension small") == "limit 100"
   check_dashboard(tab, 320, 568)
 }
@@ -107,9 +107,9 @@ const phones = [(568, 320), (640, 360), (667, 375), (844, 390), (320, 568), (390
 test "on each phone, every burrow can be seen whole before the chase and in a pause" {
   set_time_limit(300s)
   (width, height) = phones[each(0..phones.size)]
-  tab = open_phone(width, height, 0)
-  for number, plan in plans {
-    tab.click("Burrow {number + 1}: {plan.name}")
+  tab = open_phone(width, height, front_porch)
+  for plan in plans {
+    choose_burrow(tab, plan)
     for clock in ["0.0 s", "0.6 s"] {
       expect is_inside(tab.bounding_box(css(".notice")), tab.bounding_box(css("canvas")))
       check_dashboard(tab, width, height)
@@ -129,7 +129,7 @@ const shapes = [
 
 test "the dashboard fits any phone either way up, whether the marmot is fresh or winded" {
   set_time_limit(120s)
-  tab = open_phone(400, 500, 1)
+  tab = open_phone(400, 500, short_of_breath)
   if each(false, true) {
     while text(tab, ".strength em") != "winded" {
       hold_space(tab, 600ms)
@@ -148,14 +148,14 @@ test "the dashboard fits any phone either way up, whether the marmot is fresh or
 }
 
 test "a second press in the same place brings the card back, and doesn't start the clock" {
-  tab = open_phone(640, 360, 6)
+  tab = open_phone(640, 360, old_warren)
   tab.double_click("See burrow")
   wait(500ms)
   expect text(tab, "h2") == "7. The Old Warren" and text(tab, ".clock") == "0.0 s"
 }
 
 test "a folded card comes back for the next burrow or pause, or on request in a larger window" {
-  tab = open_phone(390, 800, 6)
+  tab = open_phone(390, 800, old_warren)
   tab.click("See burrow")
   expect tab.count(css(".notice")) == 0
   tab.click("Burrow 2: Short of Breath")

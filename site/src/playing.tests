@@ -1,7 +1,8 @@
 // The helpers that the page's tests share. Those for hikes are in hiking.tests.
 import test_tabs { BrowserTab, TestColor, css, open_tab, wait }
 import ./geometry/vector { Vector, xy }
-import ./levels/level { Level }
+import ./levels/level { Level, Plan }
+import ./levels/plans { plans }
 import ./picture/ruler { part_of }
 
 // At this size, a pixel of the canvas is a pixel of the world.
@@ -11,6 +12,12 @@ pub fn open_game() -> BrowserTab {
   tab.set_frame_rate(10)
   wait(200ms)
   tab
+}
+
+// Presses the top bar's button for one of the seven.
+pub fn choose_burrow(tab: BrowserTab, plan: Plan) {
+  index = plans.find(plan) else panic("it's one of the seven")
+  tab.click("Burrow {index + 1}: {plan.name}")
 }
 
 pub fn color(tab: BrowserTab, x: F64, y: F64) -> TestColor { tab.color_at(css("canvas"), x, y) }

@@ -1,19 +1,22 @@
 // These read the canvas itself, and compare it with the same chase played by the rules alone.
 import test_tabs { BrowserTab, TestColor, css, wait }
 import ./geometry/vector { Vector, xy }
-import ./levels/plans { plans }
+import ./levels/level { Plan }
+import ./levels/plans { front_porch, plans, roundabout, short_of_breath, sump }
 import ./picture/camera { Camera }
 import ./picture/ruler { gap, traveled }
 import ./picture/signposts { signs_ahead }
 import ./picture/strands { Strand, lay_out, whole }
-import ./playing { check_painted, color_of, open_game, strength, tension, tenths_shown }
+import ./playing {
+  check_painted, choose_burrow, color_of, open_game, strength, tension, tenths_shown,
+}
 import ./rules/chase { Chase }
 
 with test_tabs
 
-fn open_burrow(number: Int) -> BrowserTab {
+fn open_burrow(plan: Plan) -> BrowserTab {
   tab = open_game()
-  tab.click("Burrow {number + 1}: {plans[number].name}")
+  choose_burrow(tab, plan)
   wait(200ms)
   tab
 }
@@ -75,7 +78,7 @@ fn ink_width(tab: BrowserTab, tag: Vector) -> Int {
 
 test "the lace is painted round each bend, and its tenth tag is the first to have two digits" {
   set_time_limit(120s)
-  (tab, level) = (open_burrow(5), Level(plans[5]))
+  (tab, level) = (open_burrow(roundabout), Level(roundabout))
   var chase = Chase(level.tunnels)
   play(tab, edit chase, 15s, false)
   expect chase.trail.legs.map(leg => leg.tunnel.id) == [0, 1, 2]
@@ -96,7 +99,7 @@ test "the lace is painted round each bend, and its tenth tag is the first to hav
 const ring_red = TestColor { r: 0xff, g: 0x4a, b: 0x35, a: 255 }
 
 test "the first stretch's tag shows over the marmot when it's about to snap" {
-  (tab, level) = (open_burrow(0), Level(plans[0]))
+  (tab, level) = (open_burrow(front_porch), Level(front_porch))
   var chase = Chase(level.tunnels)
   play(tab, edit chase, 1800ms, true)
   expect chase.outcome is none and chase.tension > 8500
@@ -123,7 +126,7 @@ fn lit_width(tab: BrowserTab, level: Level, chase: Chase, words: Str, paint: Tes
 
 test "each sign lights up in its turn, and is as long as its own words" {
   set_time_limit(120s)
-  (tab, level) = (open_burrow(1), Level(plans[1]))
+  (tab, level) = (open_burrow(short_of_breath), Level(short_of_breath))
   var chase = Chase(level.tunnels)
   fresh = lit_width(tab, level, chase, "slack, fresh", blue)
 
@@ -149,7 +152,7 @@ fn lettering(tab: BrowserTab, center: Vector) -> List<TestColor> {
 
 test "a sign reads the same when the lace has come round the Roundabout and runs through it" {
   set_time_limit(120s)
-  (tab, level) = (open_burrow(5), Level(plans[5]))
+  (tab, level) = (open_burrow(roundabout), Level(roundabout))
   var chase = Chase(level.tunnels)
   sign = signs_ahead(level, chase)[1]
   clear = lettering(tab, sign.center)
@@ -167,7 +170,7 @@ fn is_laced_on_map(tab: BrowserTab, place: Vector) -> Bool {
 
 test "the small map's lace follows the route, and keeps out of the other tunnels" {
   set_time_limit(120s)
-  (tab, level) = (open_burrow(5), Level(plans[5]))
+  (tab, level) = (open_burrow(roundabout), Level(roundabout))
   tab.resize(360, 640)
   var chase = Chase(level.tunnels)
   play(tab, edit chase, 15s, false)
@@ -181,7 +184,7 @@ test "the small map's lace follows the route, and keeps out of the other tunnels
 
 test "on a small phone, the map doesn't hide the boot on its way to the exit" {
   set_time_limit(120s)
-  (tab, level) = (open_burrow(0), Level(plans[0]))
+  (tab, level) = (open_burrow(front_porch), Level(front_porch))
   tab.resize(667, 375)
   var chase = Chase(level.tunnels)
   for i, time in [5s, 1200ms, 4200ms, 1300ms, 4400ms] { play(tab, edit chase, time, i % 2 == 1) }
@@ -197,15 +200,15 @@ test "on a small phone, the map doesn't hide the boot on its way to the exit" {
 test "every burrow's rocks, dens and exits are painted where the rules have them" {
   set_time_limit(120s)
   tab = open_game()
-  for number, plan in plans {
-    tab.click("Burrow {number + 1}: {plan.name}")
+  for plan in plans {
+    choose_burrow(tab, plan)
     check_painted(tab, Level(plan))
   }
 }
 
 // test/graphics_reset.mjs has real resets, which are over too soon to press anything in.
 test "the clock never runs while the picture is lost, whatever is pressed" {
-  tab = open_burrow(3)
+  tab = open_burrow(sump)
   is_running = each(false, true)
   if is_running { tab.click("Start") }
   wait(500ms)

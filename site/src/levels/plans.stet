@@ -12,7 +12,7 @@ pub const plans: List<Plan> = [
   old_warren,
 ]
 
-const front_porch = Plan {
+pub const front_porch = Plan {
   name: "The Front Porch",
   hint: "A marmot has your boot, and you have the lace. Hold to reel, and let go for slack. Have the lace tight at each fork to send the thief straight on to the exit, but don't snap it.",
   goals: Goals { seconds: 20, lace: 92 },
@@ -33,7 +33,7 @@ const front_porch = Plan {
   scenery: 15,
 }
 
-const short_of_breath = Plan {
+pub const short_of_breath = Plan {
   name: "Short of Breath",
   hint: "Only a winded marmot climbs. Pump the reel while it sprints to tire it, then give it slack at the fork.",
   goals: Goals { seconds: 35, lace: 65 },
@@ -55,7 +55,7 @@ const short_of_breath = Plan {
   scenery: 15,
 }
 
-const three_ways = Plan {
+pub const three_ways = Plan {
   name: "Three Ways",
   hint: "Tight goes straight on. Slack goes down if it's fresh, and up if it's winded. You'll need two of the three.",
   goals: Goals { seconds: 35, lace: 70 },
@@ -75,7 +75,7 @@ const three_ways = Plan {
   scenery: 10,
 }
 
-const sump = Plan {
+pub const sump = Plan {
   name: "The Sump",
   hint: "The way out is straight on, then down, then up. Only a fresh marmot dives, so don't tire it too soon.",
   goals: Goals { seconds: 45, lace: 60 },
@@ -98,7 +98,7 @@ const sump = Plan {
   scenery: 8,
 }
 
-const flint_gallery = Plan {
+pub const flint_gallery = Plan {
   name: "Flint Gallery",
   hint: "Every rock behind the marmot saws at a stretch of its own. Tire it early, and spread the wear.",
   goals: Goals { seconds: 45, lace: 55 },
@@ -123,7 +123,7 @@ const flint_gallery = Plan {
   scenery: 13,
 }
 
-const roundabout = Plan {
+pub const roundabout = Plan {
   name: "The Roundabout",
   hint: "A fresh marmot goes round and round, and you have just 24 stretches of lace.",
   goals: Goals { seconds: 40, lace: 65 },
@@ -149,7 +149,7 @@ const roundabout = Plan {
   scenery: 14,
 }
 
-const old_warren = Plan {
+pub const old_warren = Plan {
   name: "The Old Warren",
   hint: "Forty generations of marmots dug this one. Plan your route before you take hold.",
   goals: Goals { seconds: 40, lace: 50 },

@@ -25,19 +25,20 @@ test "each burrow has a name of its own, which its records are saved under" {
   expect Set.of(plans.map(plan => plan.name)).size == plans.size
 }
 
-// The first burrow's dead end, and its den.
+// The first burrow's way out, and the ways to its dead end and its den.
+const route_out: List<Int> = [0, 1, 3]
 const routes_astray: List<List<Int>> = [[0, 2], [0, 1, 4]]
 
 test "a wrong turn in the first burrow can be put right, as the advice says" {
   wrong_route = routes_astray[each(0, 1)]
-  var chase = Chase(Level(plans[0]).tunnels)
+  var chase = Chase(Level(front_porch).tunnels)
   while chase.trail.tip().tunnel.id != wrong_route.last() {
     chase.tick(angler.wants_to_reel(chase, wrong_route))
   }
 
   // It takes a beginner a second to notice.
   for _ in 0..100 { chase.tick(false) }
-  expect angler.play_on(chase, routes[0], 20).is_won()
+  expect angler.play_on(chase, route_out, 20).is_won()
 }
 
 // Keeps near one tension while the marmot sprints and another between sprints. It looks ten times a
@@ -49,7 +50,7 @@ fn pump(edit chase: Chase, in_sprints: Int, between: Int) {
 }
 
 test "a player who heeds the warnings can wear a stretch, reel it in and let it out again" {
-  var chase = Chase(Level(plans[1]).tunnels)
+  var chase = Chase(Level(short_of_breath).tunnels)
   while chase.outcome is none and chase.trail.length <= 44_000 { pump(edit chase, 0, 0) }
   while chase.outcome is none and chase.trail.length <= 58_000 { pump(edit chase, 6000, 0) }
   while chase.outcome is none and chase.trail.length > 20_000 { pump(edit chase, 9000, 4700) }
@@ -61,7 +62,7 @@ test "a player who heeds the warnings can wear a stretch, reel it in and let it 
 }
 
 test "a player who frays the lace too far in a dead end is stuck for good" {
-  var chase = Chase(Level(plans[3]).tunnels)
+  var chase = Chase(Level(sump).tunnels)
   while chase.outcome is none and not chase.trail.has_reached(:dead_end) {
     chase.tick(angler.wants_to_reel(chase, [0, 1, 3]))
   }
@@ -74,11 +75,11 @@ test "a player who frays the lace too far in a dead end is stuck for good" {
 
   for _ in 0..2000 { chase.tick(false) }
   expect chase.outcome == some(:stuck) and chase.trail.has_reached(:dead_end)
-  expect chase.limit() < 2900 and plans[3].goals?.stars(chase) == 0
+  expect chase.limit() < 2900 and sump.goals?.stars(chase) == 0
 }
 
 test "a lace that holds 30 plays on in that dead end, and the advice is still to haul" {
-  var chase = Chase(Level(plans[3]).tunnels)
+  var chase = Chase(Level(sump).tunnels)
   while not chase.trail.has_reached(:dead_end) {
     chase.tick(angler.wants_to_reel(chase, [0, 1, 3]))
   }

@@ -6,40 +6,35 @@ import ../rules/hike { HikeNumber }
 import ../rules/lace { Stretch }
 import ../rules/outlook { is_straining }
 import ../rules/samples { tunnel }
-import ./level { Level }
-import ./plans { plans }
+import ./level { Level, Plan }
+import ./plans { front_porch, old_warren, plans, sump }
 
 // Holds from the start, lets go 0.3 s after each warning begins, and holds again at no tension.
-// Gives the chase as it was when the last warning began, and as it is after a minute.
-fn play_as_told(number: Int) -> (Chase, Chase) {
-  var chase = Chase(Level(plans[number]).tunnels)
-  var warned = chase, was_warned = false, is_reeling = true
+// Gives the chase as it is after a minute.
+fn play_as_told(plan: Plan) -> Chase {
+  var chase = Chase(Level(plan).tunnels)
+  var was_warned = false, is_reeling = true
   var lets_go_at: Int? = none
   while chase.outcome is none and chase.ticks < 6000 {
     chase.tick(is_reeling)
     is_warned = is_straining(chase)
-    if is_warned and not was_warned {
-      warned = chase
-      lets_go_at = lets_go_at else chase.ticks + 30
-    }
-
+    if is_warned and not was_warned { lets_go_at = lets_go_at else chase.ticks + 30 }
     was_warned = is_warned
     if chase.tension == 0 { is_reeling = true }
     if lets_go_at == some(chase.ticks) { (is_reeling, lets_go_at) = (false, none) }
   }
 
-  (warned, chase)
+  chase
 }
 
 test "a player who takes 0.3 s to let go keeps the lace in The Old Warren and The Sump" {
-  (number, once_snapped_at) = each((6, 3447), (3, 5226))
-  (warned, chase) = play_as_told(number)
-  expect chase.ticks != once_snapped_at
-  expect not (chase.outcome is some(:snapped(stretch)) and warned.lace.holds(stretch) >= 35 * point)
+  // In The Old Warren, all that pumping frays the lace until it can't move the marmot.
+  expect play_as_told(old_warren).outcome is some(:stuck)
+  expect play_as_told(sump).outcome is none
 }
 
 test "a new lace is warned of at 1.62 s in The Front Porch, and snaps at 2.24 s" {
-  var chase = Chase(Level(plans[0]).tunnels)
+  var chase = Chase(Level(front_porch).tunnels)
   while not is_straining(chase) { chase.tick(true) }
   expect chase.ticks == 162
   while chase.outcome is none { chase.tick(true) }

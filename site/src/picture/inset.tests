@@ -1,5 +1,6 @@
 import ../levels/level { Plan }
 import ../levels/plans { plans }
+import ../rules/samples { starting_in }
 
 type Width = Int where 320 <= it <= 1400
 type Height = Int where 160 <= it <= 800
@@ -10,7 +11,7 @@ data Stop { boot: Vector, signs: List<Sign> }
 fn stops_in(plan: Plan) -> List<Stop> {
   level = Level(plan)
   level.tunnels.flat_map(tunnel => {
-    signs = signs_ahead(level, Chase(level.tunnels.sorted_by(it => it.id != tunnel.id)))
+    signs = signs_ahead(level, starting_in(level.tunnels, tunnel.id))
     level.curves[tunnel.id].points.map(boot => Stop { boot, signs })
   })
 }

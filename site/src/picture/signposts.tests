@@ -1,5 +1,6 @@
 import ../levels/angler { moments, routes }
 import ../levels/plans { plans }
+import ../rules/samples { starting_in }
 import ./ruler { gap }
 
 // Every fork of every burrow, read by eye from its plan. These are the tunnel that leads to it, and
@@ -13,10 +14,6 @@ const forks: List<List<(Int, Int, Int, Int)>> = [
   [(1, 3, 2, 4), (4, 5, 6, 5)],
   [(0, 1, 2, 1), (1, 3, 4, 3), (2, 6, 6, 5), (7, 9, 10, 8), (8, 11, 11, 12)],
 ]
-
-fn starting_in(level: Level, id: Int) -> Chase {
-  Chase(level.tunnels.sorted_by(tunnel => tunnel.id != id))
-}
 
 // The way that a player would take a sign to be for.
 fn nearest_tunnel(level: Level, sign: Sign) -> Int? {
@@ -35,7 +32,7 @@ test "at every fork, each sign hangs in the way that its words lead to, clear of
 }
 
 pub fn check_signs(level: Level, came_by: Int, ways: [Int]) {
-  signs = signs_ahead(level, starting_in(level, came_by))
+  signs = signs_ahead(level, starting_in(level.tunnels, came_by))
   expect signs.map(sign => sign.words) == ["tight", "slack, fresh", "slack, winded"]
   expect signs.filter_map(sign => nearest_tunnel(level, sign)) == ways
   for sign in signs {

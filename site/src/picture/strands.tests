@@ -1,6 +1,6 @@
 import ../levels/angler { moments, routes }
 import ../levels/level { tunnel_radius }
-import ../levels/plans { plans }
+import ../levels/plans { front_porch, plans }
 import ./ruler { furthest, gap, traveled }
 
 // A tight lace is drawn in steps of 5 pixels, which can shave up to half of that from a corner.
@@ -74,7 +74,7 @@ test "the lace keeps to the tunnels whatever the player does" (
 }
 
 test "a lace that's hauled out of a wrong turn comes out of that tunnel too" {
-  level = Level(plans[0])
+  level = Level(front_porch)
   var chase = Chase(level.tunnels)
   while not chase.trail.has_reached(:dead_end) { chase.tick(false) }
   dead_end = level.curves[2].points[8..]
@@ -91,7 +91,7 @@ test "a lace that's hauled out of a wrong turn comes out of that tunnel too" {
 test "the stretch that wears is the one that's drawn on the rock" {
   // The first burrow's only rock is here. The page's tests find it on the canvas.
   rock = xy(323.5, 368.2)
-  level = Level(plans[0])
+  level = Level(front_porch)
   var chase = Chase(level.tunnels), worn = Set<Int>()
   while not chase.trail.has_reached(:dead_end) {
     before = copy chase.lace

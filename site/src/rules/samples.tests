@@ -41,6 +41,11 @@ pub fn trident(rocks: [Size] = []) -> List<Tunnel> {
   ]
 }
 
+// A chase starts in its burrow's first tunnel, so this moves another one to the front.
+pub fn starting_in(burrow: [Tunnel], id: Int) -> Chase {
+  Chase(burrow.filter(it => it.id == id) + burrow.filter(it => it.id != id))
+}
+
 // A win that leaves the first stretches holding this much, in a burrow that has no rocks.
 pub fn win_leaving(holds: [Int], take lace: Lace = Lace()) -> Chase {
   var chase = Chase([tunnel(0, 0, 1, length: 131, ending: :exit)], lace: lace)
