@@ -6,6 +6,7 @@ import ./controls { Grippable }
 import ./dashboard { Dashboard }
 import ./game
 import ./help { Help }
+import ./keeper
 import ./opening  // Nothing calls it. Its task starts with the page.
 import ./presses
 import ./speaker { Speaker, WebAudio }
@@ -13,6 +14,12 @@ import ./stage { Stage }
 import ./top_bar { TopBar }
 
 with Speaker = WebAudio {}
+
+// A handler that went around `presses.perform` could act on a hike that another tab has moved on.
+claim before game.play() { keeper.catch_up() returned false }
+claim before game.toggle_pick(_) { keeper.catch_up() returned false }
+claim before game.show_hike(_) { keeper.catch_up() returned false }
+claim before keeper.forget() { keeper.catch_up() returned false }
 
 view Page() {
   <main

@@ -1,5 +1,5 @@
-// What's being played, and how it stands. Nothing here reads or writes a save, so a view only reads
-// this file, and changes it by way of presses.stet.
+// What's being played, and how it stands. Nothing here looks at a save or another tab, so a view
+// only reads this state, and goes through presses.stet to change it.
 import ./digging/hikes { burrow_of }
 import ./grips
 import ./levels/level { Level }

@@ -4,7 +4,7 @@ import browser
 pub type Grip = key(Text) | pointer(Int)
 
 // Is the reel turning? Only a grip on the reel counts, and a pause drops it even if it's still
-// down, so that a chase never resumes with a pull that the player didn't mean.
+// down, so that the player has to take hold again.
 var on_reel = Set<Grip>()
 
 // Has the player stopped pumping? A grip on anything that could start a chase counts, such as
