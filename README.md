@@ -1,11 +1,13 @@
 # Reeling In the Marmot
 
-A marmot has dragged your boot underground, and you still have the lace. Play it like a fish through
-seven burrows, and steer it out of an exit before it gets to a den, snaps the lace, takes it all
-or gets stuck. Then go on a hike, through five new burrows on one lace.
+A marmot has dragged your boot underground, and you still have the lace. Play it like a fish, and
+steer it out of an exit before it gets to a den, snaps the lace, takes it all or gets stuck. There
+are seven burrows to win stars in, and 999 hikes, each of five more burrows on one lace.
 
-It's a one-button game on a 2D canvas, written in Stet. Stet's pages are experimental, and this one
-has only been tried in Chromium.
+It's a one-button game on a 2D canvas. It's written in Stet, and runs in the browser with no server
+of its own.
+
+## Running and playing it
 
     stet run --watch    # serves it at http://127.0.0.1:8080 (needs Node 22.15 or later)
     stet prove          # proves the rules
@@ -13,10 +15,43 @@ has only been tried in Chromium.
     stet test --scripts # also runs those in test/, which kill and crash a real Chromium
     stet release        # writes the site to site/dist
 
-## How to play
+Hold **Space**, the button or the picture to reel in, and let go to give slack. **P** pauses and
+resumes, **R** starts again, **M** turns the sound off or on, and **H** shows the help. On a small
+screen, **See burrow** folds away the card before a chase or in a pause.
 
-Hold **Space**, the button or the picture to reel in, and let go to give slack. **P** pauses, **R**
-starts again, **M** turns the sound off and **H** shows the help.
+To win The Front Porch, you need the lace to be tight at both of its forks. Try this, with an eye on
+the clock at the top:
+
+1. Choose burrow **1**, press **Start**, and let the marmot run.
+2. Hold Space from 4.9 s to 6.1 s. The "tight" sign lights up, and the marmot bolts straight on.
+3. Hold Space again from 10.7 s to 11.9 s, for the second fork.
+4. Let it run out of the exit. You have your boot back at 17.9 s, with all three stars.
+
+If you're a tenth of a second out you'll still win, though it may cost a star.
+
+## The rules
+
+### What must always hold
+
+- The lace follows the tunnels that the marmot has traveled.
+- The marmot chooses each fork from the tension and its strength. There's no chance in a chase, so
+  the same presses give the same result.
+- Wear stays with its own numbered stretch, through a chase and through a whole hike. Only a patch
+  takes any away: from a picked stretch, between chases, three at most.
+- Only an overloaded stretch snaps.
+- The seven burrows always start with a new lace, and no hike changes their stars or times.
+- A hike's number always gives the same five burrows.
+- Every hike can be finished with the patches as offered, by a player who leaves a quarter of a
+  second between one press or release and the next.
+- A hike's first chase never starts unless it's in the hike whose number is in the field.
+- Time away from the page never counts toward a hike's time.
+- A tab that has fallen behind on a hike never takes back a win in it.
+- A browser that's killed 5 s or more after a save never takes back a star, a time, a record or the
+  kept hike, and never brings back a hike that was forgotten.
+- Keeping or forgetting a hike never loses a star or a record, and what older versions saved still
+  loads.
+
+### A chase
 
 | At a fork, if | the marmot takes |
 |-|-|
@@ -24,8 +59,9 @@ starts again, **M** turns the sound off and **H** shows the help.
 | it's slack, and the marmot is fresh (a strength of 40 or more) | the lowest way |
 | it's slack, and the marmot is winded | the highest way |
 
-Sprinting against the lace tires the marmot, and resting on a slack lace revives it. After a wrong
-turn, haul it back past the fork and it chooses again.
+Sprinting against the lace tires the marmot, and resting on a slack lace revives it. It runs each
+tunnel one way only. After a wrong turn, haul it back past the fork and it chooses again. The boot
+won't come back out of the entrance.
 
 The lace has 24 stretches, numbered from the boot, and a new one holds a tension of 100. Each rock
 frays the stretch that's on it, and faster the tighter you pull. Every stretch that's off the reel
@@ -35,37 +71,33 @@ bears the whole tension, so the weakest sets the red line on the gauge.
 until it clears, and you won't snap a stretch that held 35 or more when it began. A weaker one may
 go sooner than that. The warning never comes with more than 35 points to spare.
 
-The chase is lost as soon as the marmot is at the back of a dead end, and the lace holds less than
-30 and can't move it. A lace that holds 30 or more plays on, however hard the haul.
+You win when the marmot comes out of an exit. You lose if it reaches a den, if the lace snaps or if
+all of the lace runs out. You also lose as soon as it's at the back of a dead end, and the lace holds
+less than 30 and can't move it. A lace that holds 30 or more plays on, however hard the haul.
 
-On a small screen, the card before a chase or in a pause can be folded away to see the whole burrow.
-The lace and its tags never cover a sign's words, though the marmot and a warning's red ring can.
-While the browser has the sound suspended, each press or release asks it to resume, and nothing is
-played or saved up. If the browser resets its graphics, the chase pauses, and can't be started or
-resumed until they're back. The whole picture then returns as it was.
+A win in one of the seven earns a star, with one more for speed and one for sparing the lace.
 
-A win earns a star, with one more for speed and one for sparing the lace. The browser keeps your
-best results.
+### A hike
 
-The brief left some things open, and these are this game's answers. The marmot runs each tunnel one
-way only. The boot won't come back out of the entrance. There's no chance in a chase, so the same
-presses give the same result.
+A hike is five burrows in a row on one lace, and any loss ends it. It earns no stars, and the clock
+shows one chase at a time.
 
-## Hikes
-
-A hike is five new burrows in a row, on one lace. **Hike** opens the lowest of the 999 that's
-unfinished, or 1 if none is, and its first card takes any other whole number in that range. Typing
-there never reels or sets off a shortcut. A number always gives the same five burrows.
+**Hike** opens the lowest of the 999 that's unfinished, or 1 if none is. To play another, type its
+number on the first card. The number counts at Enter or **Go**, when you leave the field, and however
+you start the chase. Anything but a whole number from 1 to 999 is refused, so the chase won't start,
+and the card says why. Typing there never reels or sets off a shortcut.
 
 Each burrow has one exit and at least one den, and its tunnels touch only where they fork or join.
 In the five in turn, any way out passes at least 1, 2, 2, 3 and 3 forks, and 1, 2, 2, 3 and 4 rocks.
 Each hike has a fork that needs a tight lace, one that needs a fresh marmot and one that needs a
-winded one. No burrow is won by doing nothing, or by holding on.
+winded one, meaning that every way out passes that fork and nothing else will do there. No burrow
+asks for a fresh marmot after a winded one, and none is won by doing nothing or by holding on. About
+a third run from right to left.
 
-The first chase has a new lace, and each later one has it as the last win left it. Before those, you
-may patch up to three worn stretches, which makes them new. The three most worn start out picked,
-and the lower number wins a tie. The picks are patched as the chase starts, and unused patches aren't
-saved up.
+The first chase has a new lace, and each later one has it as the last win left it. A win has a card
+of its own, and after that you may pick up to three worn stretches on the dashboard, by a click, a
+tap or Enter. The three most worn start out picked, and the lower number wins a tie. As the chase
+starts, a patch makes each pick new. Unused patches aren't saved up.
 
 After **Next burrow**, the chase can't be started until **Start**, the reel, the picture, Space and
 Enter have all been left alone for 0.7 s, so that a player who's still pumping doesn't skip the
@@ -73,59 +105,52 @@ patches. That counts from the last release, and includes Enter on a stretch. **S
 unavailable until then, and a press that's ignored never starts the chase. Picks work at once.
 Pumping with gaps of 0.7 s or more can't be told from a real press, and does start it.
 
-Any loss ends the hike, and **R** goes back to its first card. Opening another burrow or pressing
-**Hike** abandons it. Hikes earn no stars. For each one, the browser keeps the most burrows won, and
-the best total time of the five chases.
+### What the browser keeps
 
-The ticket for hikes left some things open, and these are this game's answers. A win has a card of its
-own before the patches. They're picked on the dashboard's stretches, by a click, a tap or Enter, since
-Space starts the chase. A typed number counts at Enter or Go, when the field is left, and however the
-chase is started. While the field holds anything else, the chase won't start, and the card says why.
-The clock shows one chase at a time. A fork only counts as needing something if every way out passes
-it, and nothing else will do there. No burrow asks for a fresh marmot after a winded one, and about a
-third run from right to left.
+The browser keeps your best stars and time in each of the seven. For each hike it keeps a record of
+the most burrows won, and of the best total time of the five chases. It also keeps one hike for you
+to carry on with:
 
-From its first win on, the browser keeps the hike. Reloading or reopening the page goes straight to
-the burrow that you'd reached, with your lace, your picks and your time so far. The card says
-"Welcome back", and the clock is stopped until you go on. A win counts at once, so a reload on its
-card leads to the next burrow.
+- **A hike is kept from its first win on.** It's saved at each win, pick, start and pause, as the
+  page is left, and every second of a chase. A win counts at once, so a reload on its card leads to
+  the next burrow.
+- **It's forgotten as soon as it's finished, lost or left.** You leave it by opening one of the
+  seven, by pressing **Hike**, or by **R** or **Start again**, which go back to its first card.
+- **The page opens where the kept hike had got to,** with your lace, your picks and your time so far.
+  The card says "Welcome back", and the clock is stopped until you go on. A chase that was under way
+  comes back paused just where it was, since starting it over would take away wear without a patch.
+  If no hike is kept, or it can't be read, the page opens at the first of the seven that you haven't
+  won, or at burrow 1 if you've won them all.
+- **After a kill, the page takes a moment to get its saves back.** It saves nothing until then, or
+  for 10 s if the browser doesn't answer. If it had opened with the wrong hike, it then shows the
+  right one, and drops any presses from that moment.
+- **Each tab plays its own copy of a hike,** even one that another tab has finished, lost or left.
+  The one that was played last is kept, and a tab only forgets the hike that it's on.
+- **A tab catches up if the kept hike has its number and more wins.** As soon as it's seen, it shows
+  what a reload would. If it only finds out as it's pressed, that press does nothing else. So
+  choosing the number of a hike that another tab has kept carries on with it, at Enter, **Go** or a
+  start, but not as you leave the field.
 
-Only one hike is kept. It's forgotten as soon as it's finished or lost, and when you leave it by
-**R**, **Start again**, **Hike** or one of the seven. If none is kept, or what's kept can't be read,
-the page opens at the first of the seven that you haven't won, or at burrow 1 if you've won them all.
+### The picture and the sound
 
-The ticket for keeping a hike left two things open. A chase that's under way comes back paused, just
-where it was, since starting it over would take away wear without a patch, and undo a coming loss.
-And each tab plays its own copy of a hike. The one that was played last is kept, and a tab only
-forgets the hike that it's on.
+The lace and its tags never cover a sign's words, though the marmot and a warning's red ring can.
 
-But a tab that has fewer wins than the kept hike of the same number catches up, as soon as it's seen.
-It shows what a reload would, with the clock stopped. That goes for a first card too, so choosing the
-number of a hike that another tab has kept carries on with it, at Enter, Go or a start. If a tab only
-finds that it's behind as it's pressed, that press does nothing else. A tab on another hike still plays
-its own copy, and so does one whose hike was finished, lost or left in another tab.
+If the browser resets its graphics, the chase pauses, and can't be started or resumed until they're
+back. The whole picture then returns as it was.
 
-A hike is saved at each win, pick, start and pause, as the page is left, and every second of a chase.
-If the storage is full, the hike comes back as it was last saved.
+While the browser has the sound suspended, each press or release asks it to resume, and nothing is
+played or saved up.
 
-Stars, times, records and the kept hike outlast a browser that's killed 5 s or more after they were
-saved, and a hike that was forgotten that long before stays forgotten. The page takes a moment to get
-them back as it opens. If it had opened with the wrong hike, it then shows the right one, and drops any
-presses from that moment. It saves nothing until then, or for 10 s if the browser doesn't answer.
+## Known limits
 
-These must always hold:
+- With touch, the page is too tall at 568 by 320, and too wide at 740 by 360 once the clock reads
+  10.0 s.
+- On the lowest phones, the advice can cover a sign.
+- A full storage can lose a hike's win with no notice. The hike then comes back as it was last saved.
+- High contrast blanks the gauges' bars, and large text can overflow a phone.
+- Stet's pages are experimental, and this one has only been tried in Chromium.
 
-- Every hike can be finished with the patches as offered, by a player who leaves a quarter of a
-  second between one press or release and the next.
-- Wear stays with its own stretch through a whole hike. Only a patch takes any away: from a picked
-  stretch, between chases, three at most.
-- The seven burrows always start with a new lace, and no hike changes their stars or times.
-- Time away from the page never counts toward a hike's time.
-- A killed browser or an old tab never takes back a win, within the limits above.
-- A hike's first chase never starts unless it's in the hike whose number is in the field.
-- Keeping or forgetting a hike never loses a star or a record, and older saved results still load.
-
-## The rules that it keeps
+## What's proved, and what's only tested
 
 All of the proofs share three gaps:
 
@@ -134,8 +159,7 @@ All of the proofs share three gaps:
 - That the page uses each rule at the right moment is only tested. For instance, it has to patch
   once as a chase starts, record each win at once, give the seven a new lace, and save, open and
   forget the kept hike when it should.
-- They don't say that the browser holds on to what's saved. That's only tested, and so is that
-  an old tab catches up.
+- They don't say that the browser holds on to what's saved. That's only tested.
 
 ### Proved of a chase
 
@@ -188,6 +212,10 @@ These hold in any burrow, whatever the player does. A tick is a hundredth of a s
 - **A save has the whole hike.** There's something to save just when a hike has one to four wins and
   isn't lost. The save has its lace, picks and time, and all of any chase that's under way, and its
   text reads back as the same hike and chase.
+- **A tab looks before it acts.** No press starts or resumes a chase, picks a stretch, or opens a
+  hike's first or next burrow, unless the tab has looked for a kept hike that's ahead and hasn't
+  caught up with one. The same goes for deciding to forget the kept hike. That it finds such a hike,
+  and that no other save replaces one, is only tested.
 
 ### Proved of what the player is told
 
@@ -215,43 +243,42 @@ asks to have drawn, and not how that looks or what else is painted over it.
 
 ### Only tested
 
-- That 0.3 s is enough to answer a warning, for a stretch that held 35 or more, with drawn wear and
-  play in the seven burrows and in a sample of the hikes. The other 0.04 s allows for a screen that
-  draws 30 frames a second, so a slower one can leave less time. Also that a lace that holds 90 or
-  more gets no earlier warning.
-- Where the lace lies. In all seven burrows and a sample of the hikes, each stretch is measured
-  against its own part of the route: within 2.5 pixels of the middle when it's tight, and between the
-  walls when it's slack.
-- The signs at every fork of the seven, against a table that was written by hand, and of every hike,
-  against its waypoints. That no tunnel takes the lace over the words DEN or EXIT.
-- All 4,995 burrows of the hikes, one by one: their exits, dens, forks and rocks, what their forks
-  need, that their tunnels keep apart, and that none is won by doing nothing or by holding on. A
-  fingerprint pins their tunnels and rocks.
-- That all 999 hikes can be finished with the patches as offered. The stand-in player leaves 0.25 to
-  0.3 s between decisions, and may try a burrow in many ways before one wins.
-- The canvas, by reading its pixels: the lace and the signs in one burrow each, the small map, and
-  the rocks, dens and exits of the seven and of two burrows in hikes. No test reads a word there.
-  They tell the signs apart by their lengths, and the tags by where two digits begin.
-- That a reset of the graphics pauses the chase and changes no pixel, by crashing a real Chromium's.
+- A warning leaves 0.3 s to answer it, for a stretch that held 35 or more. The tests draw wear and
+  play at random, in the seven and in a sample of the hikes. The game's other 0.04 s allows for a
+  screen that draws 30 frames a second, so a slower one can leave less time. A lace that holds 90 or
+  more gets no early warning.
+- The lace lies where it should. In the seven and a sample of the hikes, each stretch is within 2.5
+  pixels of the middle of its own part of the route when it's tight, and between the walls when it's
+  slack.
+- The signs at every fork of the seven match a table that was written by hand, and those of every
+  hike match its waypoints. No tunnel takes the lace over the words DEN or EXIT.
 - Each of the seven can be won, and with three stars, by a stand-in player that decides four to ten
-  times a second. None is won by doing nothing, or by holding on.
-- That pumping doesn't skip the patches, with each way to start a chase following each other.
-- The gauges, the cards, the help, the controls, the clock, a hike's number and the saved results.
-- That reloads add nothing to a hike's time and change nothing in a chase, that the stars and records
-  outlast a hike that's kept, forgotten or unreadable, and what happens with several tabs. That
-  includes each press in a tab that's behind.
-- That saves outlast a kill, by killing a real Chromium, also with its storage slow to answer. The
-  page knows that its saves are back when Stet's storage first answers for a file. Stet doesn't
-  promise that order, so test/slow_storage.mjs checks it. That every kind of save is out of a kill's
-  reach, and that older versions' saves load.
-- That the dashboard fits phones from 320 by 560 up, either way round. On six of them, that one press
-  shows all of each of the seven, and of hike 999's last burrow, with nothing over it and the clock
-  stopped. That a stretch to pick is at least 24 pixels each way. These tests have a mouse's layout.
-  With a touch screen, the dashboard doesn't fit the lowest phones on their sides (see REVIEWS.md).
-- That a picture that's too small for the burrow has a map, which moves aside for the boot and the
-  signs near it. In a tiny window it's left out while there's no room for it.
-- Which sounds are called for. With a stand-in for the browser's audio, that mute silences them, and
-  that every press and release asks suspended sound to resume.
+  times a second. None is won by doing nothing, or by holding on. The example above is played too.
+- All 4,995 burrows of the hikes are checked one by one, for their exits, dens, forks and rocks, for
+  what their forks need, and that their tunnels keep apart and they aren't won by doing nothing or by
+  holding on. A fingerprint pins their tunnels and rocks.
+- All 999 hikes are finished with the patches as offered. The stand-in player leaves 0.25 to 0.3 s
+  between decisions, and may try a burrow in many ways before one wins.
+- The canvas is checked by reading its pixels: the lace and the signs in one burrow each, the small
+  map, and the rocks, dens and exits of the seven and of two burrows in hikes. No test reads a word
+  there. They tell the signs apart by their lengths, and the tags by where two digits begin.
+- A reset of the graphics pauses the chase and changes no pixel. A script crashes a real Chromium's.
+- Pumping doesn't skip the patches, with each way to start a chase following each other.
+- Page tests read back the gauges, the cards, the help, the controls, the clock, a hike's number and
+  the saved results.
+- Reloads add nothing to a hike's time and change nothing in a chase. The stars and records outlast
+  a hike that's kept, forgotten or unreadable, and older versions' saves load.
+- Several tabs behave as the rules say, and a tab that's behind catches up at each press.
+- Every kind of save is out of a kill's reach. Scripts kill a real Chromium, also with its storage
+  slow to answer. The page knows that its saves are back when Stet's storage first answers for a
+  file. Stet doesn't promise that order, so test/slow_storage.mjs checks it.
+- With a mouse's layout, the dashboard fits phones from 320 by 560 up, either way round, and a
+  stretch to pick is at least 24 pixels each way. On six of them, one press shows all of each of the
+  seven, and of hike 999's last burrow, with nothing over it and the clock stopped.
+- A picture that's too small for the burrow has a map, which moves aside for the boot and the signs
+  near it. In a tiny window it's left out while there's no room for it.
+- The right sounds are called for. With a stand-in for the browser's audio, mute silences them, and
+  every press and release asks suspended sound to resume.
 
 Nothing checks the purely decorative drawing, such as the hiker and the flying fluff. Nobody has
 listened to the sounds, and no person has tried the difficulty. No test times the digging. Measured
@@ -259,21 +286,29 @@ once, the slowest of the 4,995 burrows took 0.18 s as JavaScript, on a desktop p
 
 ## The code
 
-The game is all in site/src. test/ has the scripts, and slow/ has one that takes over two minutes.
+The game is all in site/src, and a file's tests are beside it. test/ has the scripts, and slow/ has
+one that takes over two minutes.
 
-| | |
+| Where | What it has |
 |-|-|
-| rules/ | The game's rules and their claims, in whole numbers. Start at chase.stet |
+| rules/ | The game's rules and their claims, in whole numbers. Start at chase.stet. bookmark.stet says what's kept of a hike, which makes a hike and a chase saved types |
 | levels/ | The seven burrows, and how a plan becomes tunnels |
 | digging/ | How a hike's burrows follow from its number. Start at hikes.stet. Nearly any change here gives every number new burrows |
 | geometry/ | Vectors and curves |
 | picture/ | All that's drawn on the canvas. Start at scene.stet. strands.stet and signposts.stet lay out the lace and the signs without a canvas, so that tests can measure them |
-| game.stet, controls.stet | The page's state, and the keys and pointers that change it |
+| game.stet | What's being played, and how it stands |
+| presses.stet | All that the player can ask of the game. A new key or button goes through its `perform` |
+| controls.stet, grips.stet | The keys and pointers, and which of them are held |
+| frames.stet | The loop that runs a chase, and its pause and its end |
+| trailhead.stet | The number that's typed on a hike's first card |
 | lull.stet | The wait for the player to stop pumping, after "Next burrow" |
-| saves.stet | The stars and records in the browser's storage, and the wait for what a kill took |
-| keeper.stet | The kept hike's place in the browser's storage. rules/bookmark.stet says what's kept, which makes a hike and a chase saved types |
-| sound.stet, speaker.stet | The sounds, and the port that plays them |
-| The other files | The views |
+| opening.stet | How the page opens, and its wait for what a kill took |
+| saves.stet | The stars, the records and the kept hike in the browser's storage, with older versions' saves |
+| keeper.stet | When a hike is kept or forgotten, and how an old tab catches up |
+| cues.stet, sound.stet, speaker.stet | When a sound is called for, its tones, and the port that plays them |
+| app.stet and the other .stet files | The views. stage.stet has the canvas, and knows when its picture is lost |
+| playing.tests, hiking.tests | The helpers that the page's tests share |
+| rules/samples.tests | Small burrows, wins and hikes for tests to start from |
 
 The page uses Stet's look, icons, dialog, tooltips and shortcuts. Space is handled by hand, since a
 shortcut has no way to be held down. The cards before and after a chase aren't dialogs, because a

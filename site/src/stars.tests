@@ -1,5 +1,5 @@
 import test_tabs { css, wait }
-import ./playing { hold_space, open_game, text, win_first_burrow }
+import ./playing { hold_space, open_game, tenths_shown, text, win_first_burrow }
 
 with test_tabs
 
@@ -20,6 +20,20 @@ test "a win's stars and time are shown, and are still there after a reload" {
   expect text(tab, "h2") == "2. Short of Breath"
   tab.click(css("nav button", showing: "1"))
   expect text(tab, ".best") == "Best 17.9 s"
+}
+
+test "the example in README.md wins The Front Porch with three stars" {
+  set_time_limit(120s)
+  tab = open_game()
+  tab.click("Start")
+  for (from, to) in [(49, 61), (107, 119)] {
+    wait(100ms * (from - tenths_shown(tab)))
+    hold_space(tab, 100ms * (to - from))
+  }
+
+  wait(8s)
+  expect text(tab, "h2") == "You got your boot back!" and text(tab, ".clock") == "17.9 s"
+  expect tab.attribute("Burrow 1: The Front Porch", "aria-description") == "3 of 3 stars"
 }
 
 test "a lost chase earns nothing" {
